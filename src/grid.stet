@@ -1,0 +1,52 @@
+// Places on the map. Row 0 is the ridge in the north, and the ground falls away to the south.
+
+pub const width = 24
+pub const height = 14
+
+pub type Column = Int where 0 <= it < width
+pub type Row = Int where 0 <= it < height
+pub data Spot { column: Column, row: Row }
+
+pub table Direction | across: Int | down: Int {
+  north             | 0           | -1
+  northeast         | 1           | -1
+  east              | 1           | 0
+  southeast         | 1           | 1
+  south             | 0           | 1
+  southwest         | -1          | 1
+  west              | -1          | 0
+  northwest         | -1          | -1
+}
+
+// Every spot, in reading order.
+pub const spots: List<Spot> =
+  List.filled_by(width * height, i => Spot { column: i % width, row: i / width })
+
+pub fn column_letter(column: Column) -> Char { Char(u8(Int('A') + column)) }
+
+// The name that the player uses, such as "C7".
+pub fn Spot.name(self) -> Text { "{column_letter(@column)}{@row + 1}" }
+
+// A diagonal step counts as one, so a spot's eight neighbors are all at distance 1.
+pub fn Spot.distance_to(self, other: Spot) -> Int {
+  max((@column - other.column).abs(), (@row - other.row).abs())
+}
+
+// Returns none if that's off the map.
+pub fn Spot.moved(self, direction: Direction, steps: u8 = 1) -> Spot? {
+  Spot {
+    column: try Column.of(@column + direction.across * steps),
+    row: try Row.of(@row + direction.down * steps),
+  }
+}
+
+pub fn Spot.neighbors(self) -> List<Spot> {
+  Direction.all.filter_map(direction => @moved(direction))
+}
+
+expect spots.first()?.name() == "A1" and spots.last()?.name() == "X14"
+expect Spot { column: 0, row: 0 }.neighbors().map(spot => spot.name()) == ["B1", "B2", "A2"]
+
+test "the neighbors are the spots at distance 1" (spot: Spot, other: Spot) {
+  expect spot.neighbors().has(other) == (spot.distance_to(other) == 1)
+}

@@ -1,0 +1,84 @@
+// The whole mountain, and how a new one is laid out.
+import random { Rng }
+import ./grid { Spot }
+import ./patch { Patch }
+
+pub data Land { rows: [[Patch; grid.width]; grid.height] }
+
+// The village is on the east edge, downwind of the forest on most days.
+pub const village: List<Spot> = grid.spots.filter(spot => spot.column >= 22 and 7 <= spot.row <= 10)
+
+pub fn Land.filled(patch: Patch) -> Land { Land { rows: [[patch; grid.width]; grid.height] } }
+
+pub fn Land.at(self, spot: Spot) -> Patch { @rows[spot.row][spot.column] }
+
+pub fn Land.set(edit self, spot: Spot, patch: Patch) { @rows[spot.row][spot.column] = patch }
+
+pub fn Land.count(self, matches: fn(Patch) -> Bool) -> Int {
+  grid.spots.count(spot => matches(@at(spot)))
+}
+
+pub fn Land.generate(edit rng: Rng) -> Land {
+  var land = Land.filled(Patch {})
+  thickets = rng.sample(grid.spots, 5)
+  meadows = rng.sample(grid.spots, 4)
+  for spot in grid.spots {
+    land.set(
+      spot,
+      if is_rocky(spot, edit rng) {
+        Patch { ground: :rock }
+      } else if distance_to_nearest(spot, meadows) <= rng.below(3) - 1 {
+        Patch { grass: rng.between(70, 100) }
+      } else {
+        pines(distance_to_nearest(spot, thickets), edit rng)
+      },
+    )
+  }
+
+  land.carve_creek(edit rng)
+  for spot in village { land.set(spot, Patch { ground: :homes }) }
+  land
+}
+
+pub fn distance_to_nearest(spot: Spot, others: [Spot]) -> Int {
+  others.map(other => spot.distance_to(other)).min() else panic("there's nothing to measure to")
+}
+
+// Half of the ridge is bare, and outcrops thin out below it.
+fn is_rocky(spot: Spot, edit rng: Rng) -> Bool {
+  rng.below(100) < match spot.row {
+    0 => 50
+    1 => 20
+    else => 1
+  }
+}
+
+// A stand that has gone unburned for a while, and for longest near the heart of a thicket.
+fn pines(distance_to_thicket: Int, edit rng: Rng) -> Patch {
+  years_unburned = rng.between(4, 10) + 4 * max(4 - distance_to_thicket, 0)
+  Patch {
+    grass: rng.between(45, 60),
+    wood: 10 + 2 * years_unburned,
+    young: 2 * years_unburned,
+    crowns: rng.between(45, 65),
+  }
+}
+
+// The creek rises partway down the slope, so a fire can get around its head. It never steps
+// diagonally, which would leave a gap that flames could cross.
+fn Land.carve_creek(edit self, edit rng: Rng) {
+  var column = rng.between(6, 8)
+  for row in 4..grid.height {
+    @set(Spot { column, row }, Patch { ground: :creek })
+    if row % 2 == 1 { column += rng.between(-1, 1) }
+    @set(Spot { column, row }, Patch { ground: :creek })
+  }
+}
+
+test "every mountain is mostly pines, with a whole village and a creek to its foot" (seed: Int) {
+  var rng = random.new(seed)
+  land = Land.generate(edit rng)
+  expect land.count(patch => patch.has_crowns()) > 250
+  expect land.count(patch => patch.ground == :homes) == 8
+  expect land.rows[grid.height - 1].any(patch => patch.ground == :creek)
+}
