@@ -2,6 +2,7 @@
 import random { Rng }
 import ./grid { Spot }
 import ./patch { Patch }
+import ./weather { Climate }
 
 pub data Land { rows: [[Patch; grid.width]; grid.height] }
 
@@ -16,6 +17,15 @@ pub fn Land.set(edit self, spot: Spot, patch: Patch) { @rows[spot.row][spot.colu
 
 pub fn Land.count(self, matches: fn(Patch) -> Bool) -> Int {
   grid.spots.count(spot => matches(@at(spot)))
+}
+
+// A year's growth. Pine seed doesn't travel far, so the middle of a large burn stays bare for long.
+pub fn Land.grow(edit self, climate: Climate, edit rng: Rng) {
+  for spot in grid.spots {
+    has_seed_trees = @at(spot).has_crowns() or spot.neighbors().any(near => @at(near).has_crowns())
+    is_seeded = rng.below(100) < if has_seed_trees { 70 } else { 10 }
+    @set(spot, @at(spot).grown(climate, is_seeded))
+  }
 }
 
 pub fn Land.generate(edit rng: Rng) -> Land {
@@ -81,4 +91,12 @@ test "every mountain is mostly pines, with a whole village and a creek to its fo
   expect land.count(patch => patch.has_crowns()) > 250
   expect land.count(patch => patch.ground == :homes) == 8
   expect land.rows[grid.height - 1].any(patch => patch.ground == :creek)
+}
+
+test "young trees come back first beside the surviving pines" {
+  var land = Land.filled(Patch {}), rng = random.new(1)
+  land.set(Spot { column: 0, row: 0 }, Patch { crowns: 50 })
+  for _ in 0..20 { land.grow(:ordinary, edit rng) }
+  expect land.at(Spot { column: 1, row: 0 }).cover() == :saplings
+  expect land.at(Spot { column: 9, row: 9 }).cover() == :meadow
 }

@@ -1,4 +1,5 @@
 // One patch of the mountain, and its layers of fuel.
+import ./weather { Climate }
 
 // How full a layer is, in percent.
 pub type Load = Int where 0 <= it <= 100
@@ -25,6 +26,28 @@ pub fn Patch.has_crowns(self) -> Bool { @ground == :soil and @crowns >= least_cr
 
 // How well the lower layers lead flames upward. Young trees count most, since they stand upright.
 pub fn Patch.ladder(self) -> Int { @grass / 4 + @wood / 2 + @young }
+
+// A layer stops building up once it's full.
+fn plus(load: Load, gain: Size) -> Load { min(load + gain, 100) }
+
+// The patch a year later, if nothing burns or cuts it. `is_seeded` says that seedlings took root.
+pub fn Patch.grown(self, climate: Climate, is_seeded: Bool) -> Patch {
+  // Left alone, the woody fuel only ever builds up.
+  claim result.wood >= @wood and result.young >= @young and result.crowns >= @crowns
+  claim result.ground == @ground
+
+  if @ground != :soil { return self }
+
+  // Grass comes back in a few years, as far as the shade lets it.
+  room_for_grass = 100 - @crowns / 2 - @young / 3
+  Patch {
+    ground: :soil,
+    grass: min(@grass + 8 * climate.growth, room_for_grass),
+    wood: plus(@wood, (@crowns + @young + 20) / 60 + if climate == :drought { 1 } else { 0 }),
+    young: plus(@young, if is_seeded { climate.growth + 1 } else { 0 }),
+    crowns: plus(@crowns, if @young >= 50 or (@has_crowns() and @crowns < 55) { 1 } else { 0 }),
+  }
+}
 
 // What a patch looks like from the lookout.
 pub table Cover | symbol: Char | title: Str {
@@ -56,3 +79,14 @@ expect Patch { grass: 100, wood: 100, crowns: 60 }.cover() == :open
 expect Patch { wood: 40, young: 60, crowns: 60 }.cover() == :crowded
 expect Patch { wood: 80, young: 80, crowns: 60 }.cover() == :choked
 expect Patch { young: 80, crowns: 19 }.cover() == :saplings
+
+test "open pines that never burn are crowded in 25 years, and choked in 45" {
+  var patch = Patch { grass: 60, wood: 10, crowns: 50 }
+  for year in 1..=45 {
+    patch = patch.grown(:ordinary, is_seeded: year % 3 != 0)
+    if year == 10 { expect patch.cover() == :open }
+    if year == 25 { expect patch.cover() == :crowded }
+  }
+
+  expect patch.cover() == :choked
+}
