@@ -44,6 +44,24 @@ pub fn Spot.neighbors(self) -> List<Spot> {
   Direction.all.filter_map(direction => @moved(direction))
 }
 
+// A rectangle of spots, including both corners.
+pub data Area { first: Spot, last: Spot }
+  where first.column <= last.column and first.row <= last.row
+
+// The rectangle that has these opposite corners.
+pub fn Area.between(a: Spot, b: Spot) -> Area {
+  Area {
+    first: Spot { column: min(a.column, b.column), row: min(a.row, b.row) },
+    last: Spot { column: max(a.column, b.column), row: max(a.row, b.row) },
+  }
+}
+
+pub fn Area.has(self, spot: Spot) -> Bool {
+  @first.column <= spot.column <= @last.column and @first.row <= spot.row <= @last.row
+}
+
+pub fn Area.spots(self) -> List<Spot> { spots.filter(spot => @has(spot)) }
+
 expect spots.first()?.name() == "A1" and spots.last()?.name() == "X14"
 expect Spot { column: 0, row: 0 }.neighbors().map(spot => spot.name()) == ["B1", "B2", "A2"]
 

@@ -22,6 +22,13 @@ pub const least_crowns = 20
 pub const least_ladder = 80
 pub const choked_ladder = 120
 
+// The percent chance that flames next door take hold here, on level ground in still air.
+pub fn Patch.surface_fuel(self) -> Int { (6 * @grass + 6 * @wood + 3 * @young) / 20 }
+
+pub fn Patch.has_fuel(self) -> Bool {
+  @ground == :homes or (@ground == :soil and @surface_fuel() >= 10)
+}
+
 pub fn Patch.has_crowns(self) -> Bool { @ground == :soil and @crowns >= least_crowns }
 
 // How well the lower layers lead flames upward. Young trees count most, since they stand upright.

@@ -1,0 +1,111 @@
+// One fire, a day at a time. A patch burns for the one day on which it catches, and the fire keeps
+// the reason that it caught.
+import random { Rng }
+import ./grid { Area, Direction, Spot }
+import ./land { Land }
+import ./odds
+import ./weather { Weather, Wind }
+
+pub type Cause = lit | flames(from: Spot) | ember(from: Spot)
+
+pub data Burn { day: Size, cause: Cause }
+
+pub type Fire {
+  pub readonly land: Land,  // as it was before the fire
+  pub readonly weather: Weather,
+  pub readonly origin: Area,
+  pub readonly day: Size = 0,
+  pub readonly burns: Map<Spot, Burn> = Map(),
+}
+  claim every _, burn in @burns { burn.day <= @day }
+
+  // Nothing burns without fuel.
+  claim every spot, _ in @burns { can_burn(@land, spot) }
+
+  // Each patch was lit at the start, or caught from one that was burning the day before: by flames
+  // if that's next to it, or by an ember if the wind was blowing its way.
+  claim every spot, burn in @burns { explains(self, burn.cause, spot, burn.day) }
+
+// The claims' terms are written from the rules, and share nothing with the code that they check.
+spec fn can_burn(land: Land, spot: Spot) -> Bool {
+  patch = land.rows[spot.row][spot.column]
+  patch.ground == :homes or (patch.ground == :soil and patch.grass + patch.wood + patch.young >= 30)
+}
+
+spec fn explains(fire: Fire, cause: Cause, spot: Spot, day: Int) -> Bool {
+  match cause {
+    :lit => day == 0 and fire.origin.has(spot)
+    :flames(from) => burned_on(fire, from, day - 1) and is_beside(from, spot)
+    :ember(from) => burned_on(fire, from, day - 1)
+      and fire.weather.winds.get(day - 1) is some(wind)
+      and is_downwind(from, spot, wind)
+  }
+}
+
+spec fn burned_on(fire: Fire, spot: Spot, day: Int) -> Bool {
+  fire.burns.get(spot) is some(burn) and burn.day == day
+}
+
+spec fn is_beside(a: Spot, b: Spot) -> Bool {
+  a != b and -1 <= a.column - b.column <= 1 and -1 <= a.row - b.row <= 1
+}
+
+spec fn is_downwind(from: Spot, to: Spot, wind: Wind) -> Bool {
+  wind.strength != :calm and any steps in 1..=4 {
+    to.column == from.column + steps * wind.toward.across
+      and to.row == from.row + steps * wind.toward.down
+  }
+}
+
+// Lights each patch of the origin that has fuel.
+pub fn Fire.light(land: Land, weather: Weather, origin: Area) -> Fire {
+  var fire = Fire { land, weather, origin }
+  for spot in origin.spots() { fire.ignite(spot, :lit) }
+  fire
+}
+
+// Today's wind, or none once the rain has come.
+pub fn Fire.wind(self) -> Wind? { @weather.winds.get(@day) }
+
+pub fn Fire.is_burning(self, spot: Spot) -> Bool {
+  @wind() is not none and @burns.get(spot) is some(burn) and burn.day == @day
+}
+
+pub fn Fire.front(self) -> List<Spot> { @burns.keys().filter(spot => @is_burning(spot)) }
+
+pub fn Fire.is_out(self) -> Bool { @front().is_empty() }
+
+// Lets the fire burn for a day.
+pub fn Fire.advance(edit self, edit rng: Rng) {
+  wind = @wind() else return
+  sources = @front()
+  @day += 1
+  for source in sources {
+    for direction in Direction.all { @send_flames(source, direction, wind, edit rng) }
+    @send_ember(source, wind, edit rng)
+  }
+}
+
+fn Fire.send_flames(edit self, source: Spot, direction: Direction, wind: Wind, edit rng: Rng) {
+  proved require burned_on(self, source, @day - 1)
+
+  target = source.moved(direction) else return
+  chance = odds.of_spread(@land.at(source), @land.at(target), direction, @weather.dryness, wind)
+  if rng.below(100) < chance { @ignite(target, :flames(source)) }
+}
+
+fn Fire.send_ember(edit self, source: Spot, wind: Wind, edit rng: Rng) {
+  proved require burned_on(self, source, @day - 1) and @weather.winds.get(@day - 1) == wind
+
+  if wind.strength == :calm { return }
+  if rng.below(100) >= odds.of_ember(@land.at(source), @weather.dryness, wind) { return }
+  target = source.moved(wind.toward, u8(rng.between(2, wind.strength.ember_reach))) else return
+  @ignite(target, :ember(source))
+}
+
+fn Fire.ignite(edit self, spot: Spot, cause: Cause) {
+  proved require explains(self, cause, spot, @day)
+
+  if @burns.has(spot) or not @land.at(spot).has_fuel() { return }
+  @burns[spot] = Burn { day: @day, cause }
+}

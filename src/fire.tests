@@ -1,0 +1,47 @@
+import ./patch { Patch }
+import ./weather { Strength }
+
+const deadfall = Patch { grass: 60, wood: 100 }
+const west_side = Spot { column: 5, row: 7 }
+
+fn steady(strength: Strength, days: Size = 20) -> Weather {
+  Weather { dryness: :tinder, winds: List.filled(days, Wind { toward: :east, strength }) }
+}
+
+fn burn_out(land: Land, weather: Weather, start: Spot, seed: Int) -> Fire {
+  var fire = Fire.light(land, weather, Area.between(start, start)), rng = random.new(seed)
+  while not fire.is_out() { fire.advance(edit rng) }
+  fire
+}
+
+// Heavy fuel, with a creek all the way down column I.
+fn divided_land() -> Land {
+  var land = Land.filled(deadfall)
+  for row in 0..grid.height { land.set(Spot { column: 8, row }, Patch { ground: :creek }) }
+  land
+}
+
+test "lightning starts nothing where there's no fuel" {
+  bare = each(Patch { ground: :rock }, Patch { ground: :ruins }, Patch { grass: 20 })
+  expect burn_out(Land.filled(bare), steady(:gale), west_side, 1).burns.is_empty()
+}
+
+test "in still air, a fire burns most of its side of the creek, and stops there" {
+  fire = burn_out(divided_land(), steady(:calm), west_side, each(0..10))
+  expect fire.burns.size > 8 * grid.height * 3 / 4
+  expect fire.burns.all((spot, _) => spot.column < 8)
+}
+
+test "a gale carries embers over the creek, but only downwind" {
+  seed = each(0..10)
+  expect burn_out(divided_land(), steady(:gale), west_side, seed).burns
+    .any((spot, _) => spot.column > 8)
+  east_side = Spot { column: 10, row: 7 }
+  expect burn_out(divided_land(), steady(:gale), east_side, seed).burns
+    .all((spot, _) => spot.column > 8)
+}
+
+test "the rain ends a fire" {
+  fire = burn_out(Land.filled(deadfall), steady(:calm, days: 2), west_side, each(0..10))
+  expect fire.day == 2 and fire.burns.all((spot, _) => spot.distance_to(west_side) <= 2)
+}
