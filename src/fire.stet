@@ -4,11 +4,17 @@ import random { Rng }
 import ./grid { Area, Direction, Spot }
 import ./land { Land }
 import ./odds
+import ./patch { least_ladder }
 import ./weather { Weather, Wind }
 
 pub type Cause = lit | flames(from: Spot) | ember(from: Spot)
 
-pub data Burn { day: Size, cause: Cause }
+// Both `torching` and `running` are fire in the crowns. One climbed there, and one came across.
+pub type Flame = surface | torching | running
+
+pub data Burn { day: Size, cause: Cause, flame: Flame }
+
+pub fn Burn.is_crowning(self) -> Bool { @flame != :surface }
 
 pub type Fire {
   pub readonly land: Land,  // as it was before the fire
@@ -26,6 +32,9 @@ pub type Fire {
   // if that's next to it, or by an ember if the wind was blowing its way.
   claim every spot, burn in @burns { explains(self, burn.cause, spot, burn.day) }
 
+  // Fire reaches the treetops only from enough fuel below, or from the burning crowns next door.
+  claim every spot, burn in @burns { explains_flame(self, burn, spot) }
+
 // The claims' terms are written from the rules, and share nothing with the code that they check.
 spec fn can_burn(land: Land, spot: Spot) -> Bool {
   patch = land.rows[spot.row][spot.column]
@@ -39,6 +48,20 @@ spec fn explains(fire: Fire, cause: Cause, spot: Spot, day: Int) -> Bool {
     :ember(from) => burned_on(fire, from, day - 1)
       and fire.weather.winds.get(day - 1) is some(wind)
       and is_downwind(from, spot, wind)
+  }
+}
+
+spec fn explains_flame(fire: Fire, burn: Burn, spot: Spot) -> Bool {
+  patch = fire.land.rows[spot.row][spot.column]
+  has_treetops = patch.ground == :soil and patch.crowns >= 20
+  match burn.flame {
+    :surface => true
+    :torching =>
+      has_treetops and patch.young > 0 and patch.grass + 2 * patch.wood + 4 * patch.young >= 320
+    :running => has_treetops
+      and burn.cause is :flames(from)
+      and fire.burns.get(from) is some(source)
+      and source.flame != :surface
   }
 }
 
@@ -58,9 +81,9 @@ spec fn is_downwind(from: Spot, to: Spot, wind: Wind) -> Bool {
 }
 
 // Lights each patch of the origin that has fuel.
-pub fn Fire.light(land: Land, weather: Weather, origin: Area) -> Fire {
+pub fn Fire.light(land: Land, weather: Weather, origin: Area, edit rng: Rng) -> Fire {
   var fire = Fire { land, weather, origin }
-  for spot in origin.spots() { fire.ignite(spot, :lit) }
+  for spot in origin.spots() { fire.ignite(spot, :lit, weather.winds[0], edit rng) }
   fire
 }
 
@@ -74,6 +97,10 @@ pub fn Fire.is_burning(self, spot: Spot) -> Bool {
 pub fn Fire.front(self) -> List<Spot> { @burns.keys().filter(spot => @is_burning(spot)) }
 
 pub fn Fire.is_out(self) -> Bool { @front().is_empty() }
+
+pub fn Fire.is_crowned(self, spot: Spot) -> Bool {
+  @burns.get(spot) is some(burn) and burn.is_crowning()
+}
 
 // Lets the fire burn for a day.
 pub fn Fire.advance(edit self, edit rng: Rng) {
@@ -90,22 +117,46 @@ fn Fire.send_flames(edit self, source: Spot, direction: Direction, wind: Wind, e
   proved require burned_on(self, source, @day - 1)
 
   target = source.moved(direction) else return
-  chance = odds.of_spread(@land.at(source), @land.at(target), direction, @weather.dryness, wind)
-  if rng.below(100) < chance { @ignite(target, :flames(source)) }
+  chance = odds.of_spread(
+    @land.at(source),
+    @is_crowned(source),
+    @land.at(target),
+    direction,
+    @weather.dryness,
+    wind,
+  )
+  if rng.below(100) < chance { @ignite(target, :flames(source), wind, edit rng) }
 }
 
 fn Fire.send_ember(edit self, source: Spot, wind: Wind, edit rng: Rng) {
   proved require burned_on(self, source, @day - 1) and @weather.winds.get(@day - 1) == wind
 
   if wind.strength == :calm { return }
-  if rng.below(100) >= odds.of_ember(@land.at(source), @weather.dryness, wind) { return }
+  chance = odds.of_ember(@land.at(source), @is_crowned(source), @weather.dryness, wind)
+  if rng.below(100) >= chance { return }
   target = source.moved(wind.toward, u8(rng.between(2, wind.strength.ember_reach))) else return
-  @ignite(target, :ember(source))
+  @ignite(target, :ember(source), wind, edit rng)
 }
 
-fn Fire.ignite(edit self, spot: Spot, cause: Cause) {
+fn Fire.ignite(edit self, spot: Spot, cause: Cause, wind: Wind, edit rng: Rng) {
   proved require explains(self, cause, spot, @day)
 
   if @burns.has(spot) or not @land.at(spot).has_fuel() { return }
-  @burns[spot] = Burn { day: @day, cause }
+  @burns[spot] = Burn { day: @day, cause, flame: @flame_at(spot, cause, wind, edit rng) }
+}
+
+fn Fire.flame_at(self, spot: Spot, cause: Cause, wind: Wind, edit rng: Rng) -> Flame {
+  patch = @land.at(spot)
+  if not patch.has_crowns() { return :surface }
+  comes_aloft = cause is :flames(from) and @is_crowned(from)
+  if comes_aloft and rng.below(100) < odds.of_crown_run(patch, @weather.dryness, wind) {
+    return :running
+  }
+
+  has_ladder = patch.ladder() >= least_ladder
+  if has_ladder and rng.below(100) < odds.of_torching(patch, @weather.dryness, wind) {
+    return :torching
+  }
+
+  :surface
 }

@@ -2,6 +2,8 @@ import ./patch { Patch }
 import ./weather { Strength }
 
 const deadfall = Patch { grass: 60, wood: 100 }
+const open_pines = Patch { grass: 70, wood: 20, young: 10, crowns: 55 }
+const choked_pines = Patch { grass: 30, wood: 90, young: 90, crowns: 80 }
 const west_side = Spot { column: 5, row: 7 }
 
 fn steady(strength: Strength, days: Size = 20) -> Weather {
@@ -9,7 +11,8 @@ fn steady(strength: Strength, days: Size = 20) -> Weather {
 }
 
 fn burn_out(land: Land, weather: Weather, start: Spot, seed: Int) -> Fire {
-  var fire = Fire.light(land, weather, Area.between(start, start)), rng = random.new(seed)
+  var rng = random.new(seed)
+  var fire = Fire.light(land, weather, Area.between(start, start), edit rng)
   while not fire.is_out() { fire.advance(edit rng) }
   fire
 }
@@ -44,4 +47,29 @@ test "a gale carries embers over the creek, but only downwind" {
 test "the rain ends a fire" {
   fire = burn_out(Land.filled(deadfall), steady(:calm, days: 2), west_side, each(0..10))
   expect fire.day == 2 and fire.burns.all((spot, _) => spot.distance_to(west_side) <= 2)
+}
+
+test "under open pines, the worst weather leaves a fire on the ground" {
+  fire = burn_out(Land.filled(open_pines), steady(:gale), west_side, each(0..10))
+  expect fire.burns.all((_, burn) => not burn.is_crowning())
+}
+
+test "in choked pines, the same weather lifts it into the crowns" {
+  fire = burn_out(Land.filled(choked_pines), steady(:gale), west_side, each(0..10))
+  expect fire.burns.count((_, burn) => burn.is_crowning()) > 200
+  expect fire.burns.any((_, burn) => burn.flame == :torching)
+}
+
+test "a crown fire runs a little way into open pines, and drops to the ground" {
+  var land = Land.filled(open_pines)
+  for spot in grid.spots.filter(spot => spot.column < 10) { land.set(spot, choked_pines) }
+  fires = List.filled_by(10, seed => burn_out(land, steady(:strong), west_side, seed))
+
+  // Each patch at the edge has about one chance in four, so now and then none of them crowns.
+  expect fires.count(
+    fire => fire.burns.any((spot, burn) => spot.column == 10 and burn.flame == :running)
+  ) >= 8
+  expect fires.all(
+    fire => fire.burns.all((spot, burn) => spot.column < 18 or not burn.is_crowning())
+  )
 }

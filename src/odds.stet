@@ -7,6 +7,7 @@ import ./weather { Dryness, Wind }
 // The chance that flames in `source` cross into `target`, which lies in that direction.
 pub fn of_spread(
   source: Patch,
+  is_crowning: Bool,
   target: Patch,
   direction: Direction,
   dryness: Dryness,
@@ -14,7 +15,9 @@ pub fn of_spread(
 ) -> Int {
   // Homes stand in cleared yards, so what matters is how hot the fire beside them is.
   base = if target.ground != :homes {
-    target.surface_fuel()
+    target.surface_fuel() + if is_crowning { 20 } else { 0 }
+  } else if is_crowning {
+    55
   } else if source.ground == :homes {
     25
   } else {
@@ -41,8 +44,25 @@ fn wind_percent(direction: Direction, wind: Wind) -> Int {
 }
 
 // The chance that a burning patch throws an ember that's still alight when it lands.
-pub fn of_ember(source: Patch, dryness: Dryness, wind: Wind) -> Int {
-  source.wood / 5 * dryness.percent * wind.strength.push / 10_000
+pub fn of_ember(source: Patch, is_crowning: Bool, dryness: Dryness, wind: Wind) -> Int {
+  base = if is_crowning { 35 } else { source.wood / 8 }
+  base * dryness.percent * wind.strength.push / 10_000
+}
+
+// The chance that flames climb a patch's own ladder into its crowns.
+pub fn of_torching(patch: Patch, dryness: Dryness, wind: Wind) -> Int {
+  (patch.ladder() - 70) * severity(dryness, wind) / 200
+}
+
+// The chance that a crown fire stays aloft as it enters a patch. It drops where the crowns are far
+// apart and there's little heat below them.
+pub fn of_crown_run(patch: Patch, dryness: Dryness, wind: Wind) -> Int {
+  max(patch.crowns + patch.ladder() / 2 - 55, 0) * severity(dryness, wind) / 100
+}
+
+// This is 0 when the fuel is damp and the air is still, and 180 at the worst.
+fn severity(dryness: Dryness, wind: Wind) -> Int {
+  max(dryness.percent + wind.strength.push - 70, 0)
 }
 
 test "fire runs best uphill, downwind, and through dry, heavy fuel" {
@@ -50,11 +70,11 @@ test "fire runs best uphill, downwind, and through dry, heavy fuel" {
   heavy = Patch { grass: 60, wood: 60 }
   still = Wind { toward: :east, strength: :calm }
   gale = Wind { toward: :east, strength: :gale }
-  level = of_spread(light, light, :east, :dry, still)
-  expect of_spread(light, light, :south, :dry, still) < level
-  expect of_spread(light, light, :north, :dry, still) > level
-  expect of_spread(light, light, :west, :dry, gale) < level
-  expect of_spread(light, light, :east, :dry, gale) > level
-  expect of_spread(light, light, :east, :tinder, still) > level
-  expect of_spread(light, heavy, :east, :dry, still) > level
+  level = of_spread(light, false, light, :east, :dry, still)
+  expect of_spread(light, false, light, :south, :dry, still) < level
+  expect of_spread(light, false, light, :north, :dry, still) > level
+  expect of_spread(light, false, light, :west, :dry, gale) < level
+  expect of_spread(light, false, light, :east, :dry, gale) > level
+  expect of_spread(light, false, light, :east, :tinder, still) > level
+  expect of_spread(light, false, heavy, :east, :dry, still) > level
 }
