@@ -22,6 +22,7 @@ pub type Fire {
   pub readonly origin: Area,
   pub readonly day: Size = 0,
   pub readonly burns: Map<Spot, Burn> = Map(),
+  pub readonly doused: Set<Spot> = Set(),  // put out by a crew before they could spread
 }
   claim every _, burn in @burns { burn.day <= @day }
 
@@ -66,7 +67,7 @@ spec fn explains_flame(fire: Fire, burn: Burn, spot: Spot) -> Bool {
 }
 
 spec fn burned_on(fire: Fire, spot: Spot, day: Int) -> Bool {
-  fire.burns.get(spot) is some(burn) and burn.day == day
+  fire.burns.get(spot) is some(burn) and burn.day == day and not fire.doused.has(spot)
 }
 
 spec fn is_beside(a: Spot, b: Spot) -> Bool {
@@ -91,7 +92,10 @@ pub fn Fire.light(land: Land, weather: Weather, origin: Area, edit rng: Rng) -> 
 pub fn Fire.wind(self) -> Wind? { @weather.winds.get(@day) }
 
 pub fn Fire.is_burning(self, spot: Spot) -> Bool {
-  @wind() is not none and @burns.get(spot) is some(burn) and burn.day == @day
+  @wind() is not none
+    and @burns.get(spot) is some(burn)
+    and burn.day == @day
+    and not @doused.has(spot)
 }
 
 pub fn Fire.front(self) -> List<Spot> { @burns.keys().filter(spot => @is_burning(spot)) }
@@ -100,6 +104,13 @@ pub fn Fire.is_out(self) -> Bool { @front().is_empty() }
 
 pub fn Fire.is_crowned(self, spot: Spot) -> Bool {
   @burns.get(spot) is some(burn) and burn.is_crowning()
+}
+
+// Puts out a patch that's burning.
+pub fn Fire.douse(edit self, spot: Spot) {
+  require @is_burning(spot)
+
+  @doused.add(spot)
 }
 
 // Lets the fire burn for a day.

@@ -50,7 +50,9 @@ pub fn Land.generate(edit rng: Rng) -> Land {
   land
 }
 
-pub fn distance_to_nearest(spot: Spot, others: [Spot]) -> Int {
+pub fn distance_to_village(spot: Spot) -> Int { distance_to_nearest(spot, village) }
+
+fn distance_to_nearest(spot: Spot, others: [Spot]) -> Int {
   others.map(other => spot.distance_to(other)).min() else panic("there's nothing to measure to")
 }
 

@@ -1,0 +1,28 @@
+// What crews can do against a fire.
+import ./fire { Fire }
+import ./grid { Spot }
+import ./land
+
+const daily_effort = 3  // for each crew
+
+// How much of a day's effort it takes to put out a burning patch. Returns none for a crown fire,
+// which nobody can get near.
+fn effort_to_douse(fire: Fire, spot: Spot) -> Int? {
+  if fire.is_crowned(spot) { return none }
+  is_gale = fire.wind()?.strength == :gale
+  1 + fire.land.at(spot).ladder() / 50 + if is_gale { 1 } else { 0 }
+}
+
+// A day's work on the burning patches that `is_wanted` picks, nearest the village first.
+pub fn fight(edit fire: Fire, crews: u8, is_wanted: fn(Spot) -> Bool) {
+  // The crews need the first day to get there.
+  if fire.day == 0 { return }
+
+  var effort_left = Int(crews) * daily_effort
+  for spot in fire.front().filter(is_wanted).sorted_by(spot => land.distance_to_village(spot)) {
+    if effort_to_douse(fire, spot) is some(effort) and effort <= effort_left {
+      fire.douse(spot)
+      effort_left -= effort
+    }
+  }
+}
