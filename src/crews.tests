@@ -10,7 +10,7 @@ const choked_pines = Patch { grass: 30, wood: 90, young: 90, crowns: 80 }
 fn strike(patch: Patch, dryness: Dryness, strength: Strength, edit rng: random.Rng) -> Fire {
   weather = Weather { dryness, winds: List.filled(10, Wind { toward: :east, strength }) }
   start = Spot { column: 5, row: 7 }
-  Fire.light(Land.filled(patch), weather, Area.between(start, start), edit rng)
+  Fire.light(1, :lightning, Land.filled(patch), weather, Area.between(start, start), edit rng)
 }
 
 // Counts the fires, out of a hundred, that get to more than 15 patches.

@@ -5,7 +5,7 @@ import ./grid { Area, Direction, Spot }
 import ./land { Land }
 import ./odds
 import ./patch { least_ladder }
-import ./weather { Weather, Wind }
+import ./weather { Weather, Wind, Year }
 
 pub type Cause = lit | flames(from: Spot) | ember(from: Spot)
 
@@ -16,7 +16,11 @@ pub data Burn { day: Size, cause: Cause, flame: Flame }
 
 pub fn Burn.is_crowning(self) -> Bool { @flame != :surface }
 
+pub type Kind = lightning | planned
+
 pub type Fire {
+  pub readonly year: Year,
+  pub readonly kind: Kind,
   pub readonly land: Land,  // as it was before the fire
   pub readonly weather: Weather,
   pub readonly origin: Area,
@@ -82,8 +86,15 @@ spec fn is_downwind(from: Spot, to: Spot, wind: Wind) -> Bool {
 }
 
 // Lights each patch of the origin that has fuel.
-pub fn Fire.light(land: Land, weather: Weather, origin: Area, edit rng: Rng) -> Fire {
-  var fire = Fire { land, weather, origin }
+pub fn Fire.light(
+  year: Year,
+  kind: Kind,
+  land: Land,
+  weather: Weather,
+  origin: Area,
+  edit rng: Rng,
+) -> Fire {
+  var fire = Fire { year, kind, land, weather, origin }
   for spot in origin.spots() { fire.ignite(spot, :lit, weather.winds[0], edit rng) }
   fire
 }

@@ -12,7 +12,7 @@ fn steady(strength: Strength, days: Size = 20) -> Weather {
 
 fn burn_out(land: Land, weather: Weather, start: Spot, seed: Int) -> Fire {
   var rng = random.new(seed)
-  var fire = Fire.light(land, weather, Area.between(start, start), edit rng)
+  var fire = Fire.light(1, :lightning, land, weather, Area.between(start, start), edit rng)
   while not fire.is_out() { fire.advance(edit rng) }
   fire
 }

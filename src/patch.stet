@@ -56,6 +56,19 @@ pub fn Patch.grown(self, climate: Climate, is_seeded: Bool) -> Patch {
   }
 }
 
+// What a fire on the ground leaves. It clears the lower layers, and heavy fuel scorches some
+// crowns.
+pub fn Patch.underburned(self) -> Patch {
+  claim result.grass == 0 and result.wood <= @wood / 3 and result.young <= @young / 3
+
+  if @ground == :homes { return Patch { ground: :ruins } }
+  scorched = @crowns * @ladder() / 1200
+  Patch { ground: @ground, wood: @wood / 3, young: @young / 4, crowns: @crowns - scorched }
+}
+
+// What a crown fire leaves, which is dead trunks.
+pub fn Patch.killed(self) -> Patch { Patch { ground: @ground, wood: @crowns / 3 } }
+
 // What a patch looks like from the lookout.
 pub table Cover | symbol: Char | title: Str {
   open          | '^'          | "open pines"

@@ -1,0 +1,101 @@
+// The forest through the years: its land, the log of its fires, and the old tree that records them.
+import random { Rng }
+import ./fire { Fire }
+import ./grid { Spot }
+import ./land { Land }
+import ./patch { Patch }
+import ./weather { Climate, Year, century }
+
+// `fire` is a position in the forest's log.
+pub data Scar { year: Year, fire: Size }
+
+pub type Ring = narrow | middling | wide
+
+pub type Forest {
+  pub readonly year: Year = 1,
+  pub readonly land: Land,
+  pub readonly fires: List<Fire> = [],
+  pub readonly old_tree: Spot,
+  pub readonly rings: List<Ring> = [],  // one for each year that the tree has lived through
+  pub readonly scars: List<Scar> = [],
+  pub readonly fatal_fire: Size? = none,
+}
+  // Every scar matches a fire that reached the tree that year.
+  claim every scar in @scars {
+    @fires.get(scar.fire) is some(fire) and fire.year == scar.year and fire.burns.has(@old_tree)
+  }
+
+  // No fire leaves two scars, and the scars are in order.
+  claim every i in 1..@scars.size { @scars[i - 1].fire < @scars[i].fire }
+
+  // The tree dies only of a fire in its own crown, and no later fire scars it.
+  claim if @fatal_fire is some(fatal) {
+    @fires.get(fatal) is some(fire)
+      and fire.burns.get(@old_tree) is some(burn)
+      and burn.flame != :surface
+      and every scar in @scars { scar.fire <= fatal }
+  }
+
+// The old tree stands in open pines, between the creek and the village.
+pub fn Forest.generate(edit rng: Rng) -> Forest {
+  var land = Land.generate(edit rng)
+  old_tree = Spot { column: rng.between(14, 16), row: rng.between(4, 8) }
+  land.set(old_tree, Patch { grass: 60, wood: 25, young: 10, crowns: 60 })
+  Forest { land, old_tree }
+}
+
+pub fn Forest.is_tree_alive(self) -> Bool { @fatal_fire is none }
+
+// Enters a fire that's over in the log, and leaves its marks on the land and the tree.
+pub fn Forest.record(edit self, take fire: Fire) {
+  require fire.year == @year and fire.land == @land
+
+  claim @fires == old @fires + [old fire]
+
+  // The living tree records each fire that reaches it, and its old scars stay.
+  claim @scars
+    == if old @fatal_fire is none and (old fire).burns.has(@old_tree) {
+      old @scars + [Scar { year: @year, fire: (old @fires).size }]
+    } else {
+      old @scars
+    }
+
+  // What the fire didn't reach keeps all of its fuel.
+  claim every spot: Spot {
+    (old fire).burns.has(spot) or @land.at(spot) == (old @land).at(spot)
+  }
+
+  @land = aftermath(fire)
+  if @is_tree_alive() and fire.burns.has(@old_tree) {
+    @scars.push(Scar { year: @year, fire: @fires.size })
+    if fire.is_crowned(@old_tree) { @fatal_fire = @fires.size }
+  }
+
+  @fires.push(fire)
+}
+
+fn aftermath(fire: Fire) -> Land {
+  var land = fire.land
+  for spot, burn in fire.burns {
+    patch = fire.land.at(spot)
+    land.set(spot, if burn.is_crowning() { patch.killed() } else { patch.underburned() })
+  }
+
+  land
+}
+
+// Ends the year with its growth. The century's last year has no next one.
+pub fn Forest.close_year(edit self, climate: Climate, edit rng: Rng) {
+  if @is_tree_alive() { @rings.push(ring(climate, @land.at(@old_tree))) }
+  @land.grow(climate, edit rng)
+  if @year < century { @year += 1 }
+}
+
+// Young trees crowding around the old one take its water, as a drought does.
+fn ring(climate: Climate, patch: Patch) -> Ring {
+  match climate.growth - patch.young / 50 {
+    3 => :wide
+    2 => :middling
+    else => :narrow
+  }
+}
