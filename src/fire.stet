@@ -4,7 +4,7 @@ import random { Rng }
 import ./grid { Area, Direction, Spot }
 import ./land { Land }
 import ./odds
-import ./patch { least_ladder }
+import ./patch { homes_per_patch, least_ladder }
 import ./weather { Weather, Wind, Year }
 
 pub type Cause = lit | flames(from: Spot) | ember(from: Spot)
@@ -27,6 +27,7 @@ pub type Fire {
   pub readonly day: Size = 0,
   pub readonly burns: Map<Spot, Burn> = Map(),
   pub readonly doused: Set<Spot> = Set(),  // put out by a crew before they could spread
+  pub readonly fought_from: Size? = none,  // the day that crews were sent
 }
   claim every _, burn in @burns { burn.day <= @day }
 
@@ -116,6 +117,14 @@ pub fn Fire.is_out(self) -> Bool { @front().is_empty() }
 pub fn Fire.is_crowned(self, spot: Spot) -> Bool {
   @burns.get(spot) is some(burn) and burn.is_crowning()
 }
+
+pub fn Fire.crowned_count(self) -> Size { @burns.count((_, burn) => burn.is_crowning()) }
+
+pub fn Fire.homes_lost(self) -> Int {
+  homes_per_patch * @burns.count((spot, _) => @land.at(spot).ground == :homes)
+}
+
+pub fn Fire.send_crews(edit self) { @fought_from = @fought_from else @day }
 
 // Puts out a patch that's burning.
 pub fn Fire.douse(edit self, spot: Spot) {

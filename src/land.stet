@@ -1,7 +1,7 @@
 // The whole mountain, and how a new one is laid out.
 import random { Rng }
 import ./grid { Spot }
-import ./patch { Patch }
+import ./patch { Patch, homes_per_patch }
 import ./weather { Climate }
 
 pub data Land { rows: [[Patch; grid.width]; grid.height] }
@@ -18,6 +18,8 @@ pub fn Land.set(edit self, spot: Spot, patch: Patch) { @rows[spot.row][spot.colu
 pub fn Land.count(self, matches: fn(Patch) -> Bool) -> Int {
   grid.spots.count(spot => matches(@at(spot)))
 }
+
+pub fn Land.homes(self) -> Int { homes_per_patch * @count(patch => patch.ground == :homes) }
 
 // A year's growth. Pine seed doesn't travel far, so the middle of a large burn stays bare for long.
 pub fn Land.grow(edit self, climate: Climate, edit rng: Rng) {

@@ -14,6 +14,8 @@ pub data Patch {
   crowns: Load = 0,  // the tops of the grown trees
 }
 
+pub const homes_per_patch = 5
+
 // Below this, the crowns are too far apart to burn.
 pub const least_crowns = 20
 

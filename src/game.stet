@@ -1,0 +1,132 @@
+// The warden's century, as a series of small steps. It prints nothing: each step returns what
+// happened.
+import random { Rng }
+import ./crews
+import ./fire { Fire }
+import ./forest { Forest }
+import ./grid { Area, Spot }
+import ./land
+import ./weather { Season, Strike, century }
+
+pub type Choice = fight | watch
+
+// A reason for the lookout to call about a fire that's being watched.
+pub type Alarm = near_village | crowning | gale
+
+pub type Ending = served | village_lost
+
+pub type Phase =
+  | spring
+  | summer
+  | deciding(Fire)  // waiting for the warden to fight or watch
+  | over(Ending)
+
+pub type Event =
+  | fizzled(Spot)  // lightning found nothing to burn
+  | struck
+  | alarm(Alarm)
+  | fire_out  // it's the last one in the forest's log
+  | new_year
+  | ended
+
+pub type Game {
+  pub readonly seed: Int,
+  pub readonly forest: Forest,
+  pub readonly season: Season,
+  pub readonly phase: Phase = :spring,
+  strikes_seen: Size = 0,
+  rng: Rng,
+}
+
+pub fn Game.new(seed: Int) -> Game {
+  var rng = random.stream(seed, 0)
+  forest = Forest.generate(edit rng)
+  Game { seed, forest, season: Season.of(seed, 1), rng }
+}
+
+// Lets time pass until the next strike or the end of the year.
+pub fn Game.advance(edit self) -> Event {
+  require @phase is :spring | :summer
+
+  // Lightning that finds fuel always waits for the warden's choice, and burns nothing before it.
+  claim @forest.fires == old @forest.fires
+  claim (result == :struck) == (@phase is :deciding(_))
+  claim if (old @season).strikes.get(old @strikes_seen) is some(strike) {
+    @strikes_seen == old @strikes_seen + 1 and (result is :struck | :fizzled(_))
+  }
+
+  strike = @season.strikes.get(@strikes_seen) else return @close_year()
+  @strikes_seen += 1
+  @strike(strike)
+}
+
+fn Game.strike(edit self, strike: Strike) -> Event {
+  if not @forest.land.at(strike.spot).has_fuel() {
+    @phase = :summer
+    return :fizzled(strike.spot)
+  }
+
+  origin = Area.between(strike.spot, strike.spot)
+  @phase =
+    :deciding(Fire.light(@forest.year, :lightning, @forest.land, strike.weather, origin, edit @rng))
+  :struck
+}
+
+fn Game.close_year(edit self) -> Event {
+  is_last_year = @forest.year == century
+  @forest.close_year(@season.climate, edit @rng)
+  if is_last_year {
+    @phase = :over(:served)
+    return :ended
+  }
+
+  @season = Season.of(@seed, @forest.year)
+  @strikes_seen = 0
+  @phase = :spring
+  :new_year
+}
+
+// Fights the fire until it's out, or watches it until it's out or there's a new alarm.
+pub fn Game.respond(edit self, choice: Choice) -> Event {
+  require @phase is :deciding(_)
+
+  :deciding(waiting) = @phase else panic("no fire is burning")
+  var fire = waiting
+  known = alarms(fire)
+  if choice == :fight { fire.send_crews() }
+  while not fire.is_out() {
+    if choice == :fight { crews.fight(edit fire, 2, _ => true) }
+    fire.advance(edit @rng)
+    if choice == :watch and alarms(fire).first_where(alarm => not known.has(alarm)) is some(alarm) {
+      if not fire.is_out() {
+        @phase = :deciding(fire)
+        return :alarm(alarm)
+      }
+    }
+  }
+
+  @phase = :summer
+  @record(fire)
+  :fire_out
+}
+
+// The alarms that a fire has earned so far. It never loses one, so each is raised once.
+fn alarms(fire: Fire) -> List<Alarm> {
+  Alarm.all.filter(alarm => match alarm {
+    :near_village => fire.burns.any((spot, _) => land.distance_to_village(spot) <= 3)
+    :crowning => fire.crowned_count() > 0
+    :gale => fire.weather.winds.first_items(fire.day + 1).any(wind => wind.strength == :gale)
+  })
+}
+
+fn Game.record(edit self, take fire: Fire) {
+  @forest.record(fire)
+  if @forest.land.homes() == 0 { @phase = :over(:village_lost) }
+}
+
+// Plays on until the given year's spring or the end, making the same choice for every fire.
+pub fn Game.play_until(edit self, year: Int, choice: Choice) {
+  while @forest.year < year and @phase is not :over(_) {
+    _ = if @phase is :deciding(_) { @respond(choice) } else { @advance() }
+  }
+}
