@@ -1,11 +1,40 @@
+import random
+import ./game { Game }
+import ./grid { Area }
+import ./land { Land }
 import ./patch { Patch }
+import ./weather { Weather, Wind }
+
+fn symbol(lines: [Text], spot: Spot) -> Char { Char(lines[spot.row + 1][4 + 2 * spot.column]) }
 
 test "a map has its columns lettered, its rows numbered and its key beside it" {
-  var land = Land.filled(Patch { grass: 50 })
-  land.set(Spot { column: 1, row: 0 }, Patch { crowns: 50 })
-  lines = forest_map(land)
-  expect lines.size == 15
+  forest = Game.new(7).forest
+  lines = forest_map(forest)
+  expect lines.size == 15 and lines.all(line => line.size <= 80)
   expect lines[0] == "    A B C D E F G H I J K L M N O P Q R S T U V W X"
-  expect lines[1] == `  1 " ^ " " " " " " " " " " " " " " " " " " " " " "   ^ open pines`
-  expect lines.all(line => line.size <= 80)
+  expect lines[1] == `  1   ^ ^   ^   ^ ^ ^ ^ ^   ^ " ^ ^ ^ ^     " ^       ^ open pines`
+  expect symbol(lines, forest.old_tree) == '@'
+}
+
+test "a fire's map shows just what it burned, and how" (seed: Int) {
+  land = Land.filled(Patch { grass: 50, wood: 70, young: 70, crowns: 70 })
+  weather = Weather {
+    dryness: :parched,
+    winds: List.filled(9, Wind { toward: :east, strength: :breeze }),
+  }
+
+  start = Spot { column: 5, row: 7 }
+  var rng = random.new(seed)
+  var fire = Fire.light(1, :lightning, land, weather, Area.between(start, start), edit rng)
+  expect fire_map(fire, none)[8].starts_with("  8 A A A A A[*]A A")
+
+  for _ in 0..4 { fire.advance(edit rng) }
+  lines = fire_map(fire, none)
+  for spot in grid.spots {
+    expect symbol(lines, spot) == match fire.burns.get(spot) {
+      none => 'A'
+      some(burn) if burn.day == 4 => '*'
+      some(burn) => if burn.flame == :surface { '.' } else { '#' }
+    }
+  }
 }

@@ -14,11 +14,11 @@ pub table Climate | title: Str         | growth: Int {
 }
 
 // `percent` scales the chance that fuel catches.
-pub table Dryness | percent: Int {
-  damp            | 60
-  dry             | 85
-  parched         | 105
-  tinder          | 130
+pub table Dryness | title: Str      | percent: Int {
+  damp            | "damp"          | 60
+  dry             | "dry"           | 85
+  parched         | "parched"       | 105
+  tinder          | "dry as tinder" | 130
 }
 
 // `push` is how many percent the wind adds to a fire's chances straight downwind, and `ember_reach`

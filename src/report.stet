@@ -1,0 +1,97 @@
+// Puts the game into words.
+import unicode/wrapping
+import ./fire { Fire }
+import ./forest { Forest }
+import ./game { Alarm, Game }
+import ./grid { Spot }
+import ./land
+import ./weather { Wind }
+
+const first_calendar_year = 1911
+
+pub fn calendar(year: Int) -> Int { first_calendar_year + year - 1 }
+
+pub fn paragraph(text: Str) -> List<Text> { wrapping.at_spaces(text, 78.0, row => F64(row.size)) }
+
+pub fn patches(count: Int) -> Text { count.with_noun("patch", "patches") }
+
+pub fn welcome(seed: Int) -> List<Text> {
+  story =
+    "You are the new warden of a dry mountain forest, with a village at its edge and one pine "
+      + "that is older than anyone can say. The village wants every fire put out. But whatever "
+      + "doesn't burn this year is still there the next, with a little more on top."
+  title: List<Text> = ["A CENTURY OF LIGHTNING (seed {seed})", ""]
+  title + paragraph(story) + ["", "Say help at any time for the commands.", ""]
+}
+
+pub fn year_heading(game: Game) -> Text {
+  year = game.forest.year
+  "== {calendar(year)}, year {year} of {weather.century}: {game.season.climate.title} ".pad_end(
+    78,
+    '=',
+  )
+}
+
+fn wind_phrase(wind: Wind) -> Text {
+  if wind.strength == :calm { return "The air is still" }
+  "There's {wind.strength.title} toward the {wind.toward.name}"
+}
+
+// What the warden knows when choosing. Tomorrow's wind is left out on purpose.
+pub fn conditions(fire: Fire) -> List<Text> {
+  wind = fire.wind() else panic("the fire is out")
+  front = fire.front()
+  distance = front.map(spot => land.distance_to_village(spot)).min() else panic("the fire is out")
+  nearness = if distance == 0 { "in the village" } else { "{patches(distance)} from the village" }
+  aloft = if front.any(spot => fire.is_crowned(spot)) {
+    " It's in the crowns, where no crew can go."
+  } else {
+    ""
+  }
+
+  days_left = (fire.weather.winds.size - fire.day).with_noun("day", "days")
+  paragraph(
+    "The fuel is {fire.weather.dryness.title}. {wind_phrase(wind)}, and rain is {days_left} off. The fire is {nearness}.{aloft}"
+  )
+}
+
+pub fn strike(fire: Fire) -> Text {
+  "Lightning strikes {fire.origin.first.name()}, in {fire.land.at(fire.origin.first).cover().title}."
+}
+
+pub fn fizzle(spot: Spot) -> Text {
+  "Lightning strikes {spot.name()}, and finds nothing to burn."
+}
+
+pub fn alarm(reason: Alarm, fire: Fire) -> Text {
+  news = match reason {
+    :near_village => "the fire is closing on the village"
+    :crowning => "the fire has climbed into the crowns"
+    :gale => "a gale is rising"
+  }
+
+  "The lookout calls on day {fire.day + 1}: {news}!"
+}
+
+// One sentence on the fire at this position in the log.
+pub fn fire_summary(forest: Forest, index: Size) -> Text {
+  fire = forest.fires[index]
+  response = match fire.fought_from {
+    none => "watched"
+    some(0) => "fought"
+    some(day) => "fought from day {day + 1}"
+  }
+
+  var text =
+    "Fire {index + 1}, at {fire.origin.first.name()}, {response}: {patches(fire.burns.size)}"
+  if fire.crowned_count() > 0 { text.add(", {fire.crowned_count()} in the crowns") }
+  text.add(".")
+  if fire.homes_lost() > 0 { text.add(" {fire.homes_lost()} HOMES BURNED.") }
+  if forest.fatal_fire == index {
+    text.add(" IT KILLED THE OLD TREE.")
+  } else if forest.scars.any(scar => scar.fire == index) {
+    text.add(" It scarred the old tree.")
+  }
+
+  text
+}

@@ -1,0 +1,135 @@
+// The conversation: takes a line from the player, and returns the lines to print.
+import ./command { Command, Mistake }
+import ./fire { Fire }
+import ./game { Choice, Event, Game }
+import ./grid { Spot }
+import ./maps
+import ./report
+
+const help_text: [u8] = embed "help.txt"
+
+pub type Session {
+  pub readonly game: Game,
+  pub readonly has_quit: Bool = false,
+  resume_year: Int = 1,      // the springs before this one pass without a prompt
+  standing: Choice? = none,  // the answer to each fire until then
+}
+
+pub fn Session.new(seed: Int) -> Session { Session { game: Game.new(seed) } }
+
+pub fn Session.opening(self) -> List<Text> {
+  report.welcome(@game.seed)
+    + maps.forest_map(@game.forest)
+    + ["", report.year_heading(@game), @prompt()]
+}
+
+pub fn Session.reply(edit self, line: Str) -> List<Text> {
+  lines = @obey(command.parse(line)) catch Mistake(mistake) { report.paragraph(mistake.advice) }
+  if @has_quit { lines } else { lines + [@prompt()] }
+}
+
+fn Session.prompt(self) -> Text {
+  match @game.phase {
+    :spring | :summer => "> Spring. Your orders, or next?"
+    :deciding(_) => "> Fight or watch?"
+    :over(_) => "> Your time is over. Look around, or quit."
+  }
+}
+
+fn Session.obey(edit self, command: Command) -> List<Text> {
+  match command {
+    :nothing => []
+    :help => help_text.utf8_lossy().lines().map(line => "{line}")
+    :map => if @game.phase is :deciding(fire) {
+      @live_map(fire)
+    } else {
+      maps.forest_map(@game.forest)
+    }
+    :next(years, standing) => {
+      @insist_on_spring()
+      @resume_year = @game.forest.year + years
+      @standing = standing
+      @carry_on(@game.advance())
+    }
+    :stop => {
+      @stop_skipping()
+      ["You'll be asked for orders each spring."]
+    }
+    :respond(choice) => {
+      if @game.phase is not :deciding(_) { fail Mistake { advice: "Nothing is burning." } }
+      @carry_on(@game.respond(choice))
+    }
+    :quit => {
+      @has_quit = true
+      []
+    }
+  }
+}
+
+fn Session.insist_on_spring(self) {
+  if @game.phase is :deciding(_) { fail Mistake { advice: "There's a fire to see to first." } }
+  if @game.phase is :over(_) { fail Mistake { advice: "You're no longer the warden." } }
+}
+
+fn Session.stop_skipping(edit self) {
+  @resume_year = @game.forest.year
+  @standing = none
+}
+
+// Tells what happened, and goes on until the game needs the player.
+fn Session.carry_on(edit self, first: Event) -> List<Text> {
+  var lines = @tell(first)
+  loop {
+    event = match @game.phase {
+      :over(_) => return lines
+      :spring if @game.forest.year >= @resume_year => return lines
+      :spring | :summer => @game.advance()
+      :deciding(_) => @game.respond(@standing else return lines)
+    }
+
+    lines += @tell(event)
+  }
+}
+
+fn Session.tell(edit self, event: Event) -> List<Text> {
+  match event {
+    :fizzled(spot) => [report.fizzle(spot)]
+    :struck => @ask_about_fire(fire => report.strike(fire))
+    :alarm(reason) => @ask_about_fire(fire => report.alarm(reason, fire))
+    :fire_out => @tell_of_last_fire()
+    :new_year => ["", report.year_heading(@game)]
+    :ended => []
+  }
+}
+
+fn Session.ask_about_fire(self, news: fn(Fire) -> Text) -> List<Text> {
+  :deciding(fire) = @game.phase else panic("no fire is burning")
+  if @standing is not none { return [] }
+  headline: List<Text> = ["", news(fire)]
+  headline + @live_map(fire) + report.conditions(fire)
+}
+
+fn Session.tell_of_last_fire(edit self) -> List<Text> {
+  forest = @game.forest
+  index = forest.fires.size - 1
+  fire = forest.fires[index]
+
+  // The warden would want to think again after a loss.
+  if fire.homes_lost() > 0 or forest.fatal_fire == index { @stop_skipping() }
+  summary = report.paragraph(report.fire_summary(forest, index))
+  if @standing is not none or fire.burns.size < 10 { return summary }
+  maps.fire_map(fire, @old_tree_before(index)) + summary
+}
+
+fn Session.live_map(self, fire: Fire) -> List<Text> {
+  maps.fire_map(fire, @old_tree_before(@game.forest.fires.size))
+}
+
+// Where the old tree stood, if it was alive when this fire began.
+fn Session.old_tree_before(self, fire_index: Size) -> Spot? {
+  if @game.forest.fatal_fire is some(fatal) and fatal < fire_index {
+    none
+  } else {
+    @game.forest.old_tree
+  }
+}

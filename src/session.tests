@@ -1,0 +1,40 @@
+fn Session.say(edit self, line: Str) -> Text { @reply(line).join("\n") }
+
+// A session that's waiting for its first choice.
+fn at_first_strike(seed: Int) -> Session {
+  var session = Session.new(seed)
+  _ = session.say("next 50")
+  session
+}
+
+test "a strike shows the map and the weather, and waits" {
+  var session = Session.new(7)
+  text = session.say("next 50")
+  expect text.contains("Lightning strikes")
+    and text.contains("[*]")
+    and text.contains("The fuel is")
+  expect text.ends_with("> Fight or watch?")
+  expect session.say("next") == "There's a fire to see to first.\n> Fight or watch?"
+  expect session.say("fight").contains("Fire 1, at")
+    and session.game.forest.fires[0].fought_from == 0
+}
+
+test "a standing answer is used for those years, and no longer" {
+  var session = Session.new(7)
+  expect not session.say("next 5 fight").contains("Fight or watch?")
+  expect session.game.forest.year == 6 and session.game.phase == :spring
+  expect session.say("next 50").ends_with("> Fight or watch?")
+}
+
+test "stop ends a run of years at the coming spring" {
+  var session = at_first_strike(7)
+  year = session.game.forest.year
+  _ = session.say("stop")
+  while session.game.phase is :deciding(_) { _ = session.say("fight") }
+  expect session.game.forest.year == year + 1
+}
+
+test "there's nothing to fight in spring" {
+  var session = Session.new(7)
+  expect session.say("fight").starts_with("Nothing is burning.\n")
+}
