@@ -1,4 +1,5 @@
 // Reads what the player types.
+import ./budget { Crews }
 import ./game { Choice }
 import ./weather { century }
 
@@ -8,6 +9,7 @@ pub type Command =
   | nothing
   | help
   | map
+  | crews(Crews)
   | next(years: Years, standing: Choice?)
   | stop
   | respond(Choice)
@@ -23,6 +25,9 @@ pub fn parse(line: Str) -> Command {
     [] => :nothing
     ["help" | "?"] => :help
     ["map" | "m"] => :map
+    ["crews" | "crew", ..] => parse_crews(words[1..]) else fail Mistake {
+      advice: "Say how many crews to have, as in crews 3. You always keep at least one.",
+    }
     ["next" | "n", ..] => parse_next(words[1..]) else fail Mistake {
       advice: "Say next, next 10, next 10 fight or next 10 watch, with 1 to {century} years.",
     }
@@ -36,6 +41,11 @@ pub fn parse(line: Str) -> Command {
 
 fn parse_years(word: Str) -> Years? { Years.of(try word.to_int()) }
 
+fn parse_crews(words: [Str]) -> Command? {
+  [count] = words else return none
+  :crews(try Crews.of(try u8.of(try count.to_int())))
+}
+
 fn parse_next(words: [Str]) -> Command? {
   match words {
     [] => :next(1, none)
@@ -46,6 +56,8 @@ fn parse_next(words: [Str]) -> Command? {
 }
 
 expect parse("  NEXT 10  Watch ") == :next(10, :watch)
+expect parse("crews 3") == :crews(3)
+expect parse(each("crews", "crews 0", "crews -1", "crews 256")) fails Mistake { .. }
 expect parse("n") == :next(1, none)
 
 expect parse(

@@ -6,6 +6,8 @@ import ./land { Land }
 import ./patch { Patch }
 import ./weather { Climate, Year, century }
 
+const years_to_rebuild = 5
+
 // `fire` is a position in the forest's log.
 pub data Scar { year: Year, fire: Size }
 
@@ -88,6 +90,7 @@ fn aftermath(fire: Fire) -> Land {
 pub fn Forest.close_year(edit self, climate: Climate, edit rng: Rng) {
   if @is_tree_alive() { @rings.push(ring(climate, @land.at(@old_tree))) }
   @land.grow(climate, edit rng)
+  if @year % years_to_rebuild == 0 { @land.rebuild_one_patch() }
   if @year < century { @year += 1 }
 }
 

@@ -47,3 +47,9 @@ test "rings follow the rain, and narrow when young trees crowd in" {
   expect open.rings == [:wide, :middling, :narrow]
   expect crowded.rings == [:middling, :narrow, :narrow]
 }
+
+test "the village rebuilds one patch every five years" {
+  var forest = forest_of(Patch { ground: :ruins }), rng = random.new(1)
+  for _ in 0..10 { forest.close_year(:wet, edit rng) }
+  expect forest.land.homes() == 10
+}

@@ -1,9 +1,11 @@
 // The warden's century, as a series of small steps. It prints nothing: each step returns what
 // happened.
 import random { Rng }
+import ./budget { Budget, Crews }
 import ./crews
 import ./fire { Fire }
 import ./forest { Forest }
+import ./goodwill { Goodwill }
 import ./grid { Area, Spot }
 import ./land
 import ./weather { Season, Strike, century }
@@ -34,6 +36,8 @@ pub type Game {
   pub readonly forest: Forest,
   pub readonly season: Season,
   pub readonly phase: Phase = :spring,
+  pub readonly goodwill: Goodwill = goodwill.neutral,
+  pub readonly budget: Budget = Budget.new(goodwill.grant(goodwill.neutral), 2),
   strikes_seen: Size = 0,
   rng: Rng,
 }
@@ -42,6 +46,12 @@ pub fn Game.new(seed: Int) -> Game {
   var rng = random.stream(seed, 0)
   forest = Forest.generate(edit rng)
   Game { seed, forest, season: Season.of(seed, 1), rng }
+}
+
+pub fn Game.set_crews(edit self, count: Crews) {
+  require @phase is :spring
+
+  @budget.set_crews(count)
 }
 
 // Lets time pass until the next strike or the end of the year.
@@ -80,6 +90,8 @@ fn Game.close_year(edit self) -> Event {
     return :ended
   }
 
+  @goodwill = goodwill.after_winter(@goodwill)
+  @budget = Budget.new(goodwill.grant(@goodwill), @budget.crews)
   @season = Season.of(@seed, @forest.year)
   @strikes_seen = 0
   @phase = :spring
@@ -95,7 +107,7 @@ pub fn Game.respond(edit self, choice: Choice) -> Event {
   known = alarms(fire)
   if choice == :fight { fire.send_crews() }
   while not fire.is_out() {
-    if choice == :fight { crews.fight(edit fire, 2, _ => true) }
+    if choice == :fight { crews.fight(edit fire, @budget.crews, _ => true) }
     fire.advance(edit @rng)
     if choice == :watch and alarms(fire).first_where(alarm => not known.has(alarm)) is some(alarm) {
       if not fire.is_out() {
@@ -120,6 +132,7 @@ fn alarms(fire: Fire) -> List<Alarm> {
 }
 
 fn Game.record(edit self, take fire: Fire) {
+  @goodwill = goodwill.after_fire(@goodwill, fire)
   @forest.record(fire)
   if @forest.land.homes() == 0 { @phase = :over(:village_lost) }
 }

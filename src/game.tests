@@ -40,3 +40,8 @@ test "every strike on fuel waits for a choice, and the lookout never repeats an 
     }
   }
 }
+
+test "the village pays more to a warden who puts fires out" {
+  seed = each(0..10)
+  expect played(seed, 10, :fight).budget.grant > played(seed, 10, :watch).budget.grant
+}

@@ -1,4 +1,5 @@
 In spring
+  crews 3           keep this many crews, at $15k each a year
   next              go on into summer (n for short)
   next 10           go through ten years, stopping only for lightning
   next 10 watch     the same, watching every fire (or: next 10 fight)

@@ -30,6 +30,11 @@ pub fn Land.grow(edit self, climate: Climate, edit rng: Rng) {
   }
 }
 
+pub fn Land.rebuild_one_patch(edit self) {
+  spot = village.first_where(spot => @at(spot).ground == :ruins) else return
+  @set(spot, Patch { ground: :homes })
+}
+
 pub fn Land.generate(edit rng: Rng) -> Land {
   var land = Land.filled(Patch {})
   thickets = rng.sample(grid.spots, 5)

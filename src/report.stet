@@ -1,10 +1,13 @@
 // Puts the game into words.
 import unicode/wrapping
+import ./budget { Shortfall }
 import ./fire { Fire }
 import ./forest { Forest }
 import ./game { Alarm, Game }
+import ./goodwill
 import ./grid { Spot }
 import ./land
+import ./patch { Cover }
 import ./weather { Wind }
 
 const first_calendar_year = 1911
@@ -30,6 +33,26 @@ pub fn year_heading(game: Game) -> Text {
     78,
     '=',
   )
+}
+
+pub fn money(thousands: Int) -> Text { "${thousands}k" }
+
+pub fn crews(count: Int) -> Text { count.with_noun("crew", "crews") }
+
+pub fn shortfall(short: Shortfall) -> Text {
+  "That costs {money(short.cost)}, and you have {money(short.left)} left this year."
+}
+
+// The state of things in spring.
+pub fn briefing(game: Game) -> List<Text> {
+  land = game.forest.land
+  stands = [Cover.open, :crowded, :choked].map(
+    cover => "{land.count(patch => patch.cover() == cover)} {cover.name}"
+  )
+  [
+    "The village ({land.homes()} homes) is {goodwill.mood(game.goodwill)}, and grants you {money(game.budget.grant)}.",
+    "Pines: {stands.join(", ")}.",
+  ]
 }
 
 fn wind_phrase(wind: Wind) -> Text {

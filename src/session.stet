@@ -1,4 +1,5 @@
 // The conversation: takes a line from the player, and returns the lines to print.
+import ./budget { Shortfall }
 import ./command { Command, Mistake }
 import ./fire { Fire }
 import ./game { Choice, Event, Game }
@@ -18,20 +19,24 @@ pub type Session {
 pub fn Session.new(seed: Int) -> Session { Session { game: Game.new(seed) } }
 
 pub fn Session.opening(self) -> List<Text> {
-  report.welcome(@game.seed)
-    + maps.forest_map(@game.forest)
-    + ["", report.year_heading(@game), @prompt()]
+  report.welcome(@game.seed) + maps.forest_map(@game.forest) + @tell_of_spring() + [@prompt()]
 }
 
 pub fn Session.reply(edit self, line: Str) -> List<Text> {
-  lines = @obey(command.parse(line)) catch Mistake(mistake) { report.paragraph(mistake.advice) }
+  lines = @obey(command.parse(line)) catch failure {
+    report.paragraph(match failure {
+      Mistake(mistake) => mistake.advice
+      Shortfall(short) => report.shortfall(short)
+    })
+  }
+
   if @has_quit { lines } else { lines + [@prompt()] }
 }
 
 fn Session.prompt(self) -> Text {
   match @game.phase {
-    :spring | :summer => "> Spring. Your orders, or next?"
-    :deciding(_) => "> Fight or watch?"
+    :spring | :summer => "> {report.money(@game.budget.left())} to spend, and {report.crews(@game.budget.crews)} paid. Thin, burn, crews or next?"
+    :deciding(_) => "> You have {report.crews(@game.budget.crews)}. Fight or watch?"
     :over(_) => "> Your time is over. Look around, or quit."
   }
 }
@@ -44,6 +49,11 @@ fn Session.obey(edit self, command: Command) -> List<Text> {
       @live_map(fire)
     } else {
       maps.forest_map(@game.forest)
+    }
+    :crews(count) => {
+      @insist_on_spring()
+      @game.set_crews(count)
+      []
     }
     :next(years, standing) => {
       @insist_on_spring()
@@ -97,9 +107,14 @@ fn Session.tell(edit self, event: Event) -> List<Text> {
     :struck => @ask_about_fire(fire => report.strike(fire))
     :alarm(reason) => @ask_about_fire(fire => report.alarm(reason, fire))
     :fire_out => @tell_of_last_fire()
-    :new_year => ["", report.year_heading(@game)]
+    :new_year => @tell_of_spring()
     :ended => []
   }
+}
+
+fn Session.tell_of_spring(self) -> List<Text> {
+  heading: List<Text> = ["", report.year_heading(@game)]
+  if @game.forest.year < @resume_year { heading } else { heading + report.briefing(@game) }
 }
 
 fn Session.ask_about_fire(self, news: fn(Fire) -> Text) -> List<Text> {

@@ -13,8 +13,9 @@ test "a strike shows the map and the weather, and waits" {
   expect text.contains("Lightning strikes")
     and text.contains("[*]")
     and text.contains("The fuel is")
-  expect text.ends_with("> Fight or watch?")
-  expect session.say("next") == "There's a fire to see to first.\n> Fight or watch?"
+  expect text.ends_with("> You have 2 crews. Fight or watch?")
+  expect session.say("next")
+    == "There's a fire to see to first.\n> You have 2 crews. Fight or watch?"
   expect session.say("fight").contains("Fire 1, at")
     and session.game.forest.fires[0].fought_from == 0
 }
@@ -23,7 +24,7 @@ test "a standing answer is used for those years, and no longer" {
   var session = Session.new(7)
   expect not session.say("next 5 fight").contains("Fight or watch?")
   expect session.game.forest.year == 6 and session.game.phase == :spring
-  expect session.say("next 50").ends_with("> Fight or watch?")
+  expect session.say("next 50").ends_with("> You have 2 crews. Fight or watch?")
 }
 
 test "stop ends a run of years at the coming spring" {
@@ -37,4 +38,11 @@ test "stop ends a run of years at the coming spring" {
 test "there's nothing to fight in spring" {
   var session = Session.new(7)
   expect session.say("fight").starts_with("Nothing is burning.\n")
+}
+
+test "crews are paid from the budget, and stay on from year to year" {
+  var session = Session.new(7)
+  expect session.say("crews 7").starts_with("That costs $75k, and you have $70k left this year.")
+  expect session.say("crews 4").starts_with("> $40k to spend, and 4 crews paid.")
+  expect session.say("next 3 fight").contains("4 crews paid")
 }
