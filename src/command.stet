@@ -1,7 +1,9 @@
 // Reads what the player types.
 import ./budget { Crews }
 import ./game { Choice }
+import ./grid { Area }
 import ./weather { century }
+import ./work { Job, Task }
 
 pub type Years = Int where 1 <= it <= century
 
@@ -9,6 +11,7 @@ pub type Command =
   | nothing
   | help
   | map
+  | work(Job)
   | crews(Crews)
   | next(years: Years, standing: Choice?)
   | stop
@@ -25,6 +28,8 @@ pub fn parse(line: Str) -> Command {
     [] => :nothing
     ["help" | "?"] => :help
     ["map" | "m"] => :map
+    ["thin", ..] => parse_work(:thin, words[1..])
+    ["burn", ..] => parse_work(:burn, words[1..])
     ["crews" | "crew", ..] => parse_crews(words[1..]) else fail Mistake {
       advice: "Say how many crews to have, as in crews 3. You always keep at least one.",
     }
@@ -41,6 +46,11 @@ pub fn parse(line: Str) -> Command {
 
 fn parse_years(word: Str) -> Years? { Years.of(try word.to_int()) }
 
+fn parse_work(task: Task, words: [Str]) -> Command {
+  if words is [name] and Area.parse(name) is some(area) { return :work(Job { task, area }) }
+  fail Mistake { advice: "Name a patch or two corners, from A1 to X14, as in {task.name} U7-V12." }
+}
+
 fn parse_crews(words: [Str]) -> Command? {
   [count] = words else return none
   :crews(try Crews.of(try u8.of(try count.to_int())))
@@ -56,6 +66,8 @@ fn parse_next(words: [Str]) -> Command? {
 }
 
 expect parse("  NEXT 10  Watch ") == :next(10, :watch)
+expect parse("Thin U7-V12") is :work(Job { task: :thin, area }) and area.name() == "U7-V12"
+expect parse(each("burn", "burn z9", "thin a1 b2")) fails Mistake { .. }
 expect parse("crews 3") == :crews(3)
 expect parse(each("crews", "crews 0", "crews -1", "crews 256")) fails Mistake { .. }
 expect parse("n") == :next(1, none)

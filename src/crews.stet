@@ -13,13 +13,13 @@ fn effort_to_douse(fire: Fire, spot: Spot) -> Int? {
   1 + fire.land.at(spot).ladder() / 50 + if is_gale { 1 } else { 0 }
 }
 
-// A day's work on the burning patches that `is_wanted` picks, nearest the village first.
-pub fn fight(edit fire: Fire, crews: u8, is_wanted: fn(Spot) -> Bool) {
+// A day's work on the burning patches, nearest the village first.
+pub fn fight(edit fire: Fire, crews: u8) {
   // The crews need the first day to get there.
   if fire.day == 0 { return }
 
   var effort_left = Int(crews) * daily_effort
-  for spot in fire.front().filter(is_wanted).sorted_by(spot => land.distance_to_village(spot)) {
+  for spot in fire.front().sorted_by(spot => land.distance_to_village(spot)) {
     if effort_to_douse(fire, spot) is some(effort) and effort <= effort_left {
       fire.douse(spot)
       effort_left -= effort

@@ -19,7 +19,7 @@ fn escapes(patch: Patch, dryness: Dryness, strength: Strength, crews: u8) -> Int
   for _ in 0..100 {
     var fire = strike(patch, dryness, strength, edit rng)
     while not fire.is_out() {
-      fight(edit fire, crews, _ => true)
+      fight(edit fire, crews)
       fire.advance(edit rng)
     }
 
@@ -43,7 +43,7 @@ test "crews start on the side nearest the village, and leave the crowns alone" (
   var fire = strike(choked_pines, :parched, :breeze, edit rng)
   fire.advance(edit rng)
   on_ground = fire.front().filter(spot => not fire.is_crowned(spot))
-  fight(edit fire, 1, _ => true)
+  fight(edit fire, 1)
 
   // A choked patch takes a crew the whole day.
   expect fire.doused.size == min(on_ground.size, 1)

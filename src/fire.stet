@@ -86,7 +86,7 @@ spec fn is_downwind(from: Spot, to: Spot, wind: Wind) -> Bool {
   }
 }
 
-// Lights each patch of the origin that has fuel.
+// Lights each patch of the origin that has fuel. A planned burn goes around any homes.
 pub fn Fire.light(
   year: Year,
   kind: Kind,
@@ -96,7 +96,11 @@ pub fn Fire.light(
   edit rng: Rng,
 ) -> Fire {
   var fire = Fire { year, kind, land, weather, origin }
-  for spot in origin.spots() { fire.ignite(spot, :lit, weather.winds[0], edit rng) }
+  for spot in origin.spots() {
+    if kind == :planned and land.at(spot).ground == :homes { continue }
+    fire.ignite(spot, :lit, weather.winds[0], edit rng)
+  }
+
   fire
 }
 
@@ -156,6 +160,8 @@ fn Fire.send_flames(edit self, source: Spot, direction: Direction, wind: Wind, e
     @weather.dryness,
     wind,
   )
+  crosses_line = @kind == :planned and @origin.has(source)
+  if crosses_line and rng.below(100) >= odds.of_crossing_a_line { return }
   if rng.below(100) < chance { @ignite(target, :flames(source), wind, edit rng) }
 }
 

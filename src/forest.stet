@@ -86,6 +86,10 @@ fn aftermath(fire: Fire) -> Land {
   land
 }
 
+pub fn Forest.thin(edit self, spots: [Spot]) {
+  for spot in spots { @land.set(spot, @land.at(spot).thinned()) }
+}
+
 // Ends the year with its growth. The century's last year has no next one.
 pub fn Forest.close_year(edit self, climate: Climate, edit rng: Rng) {
   if @is_tree_alive() { @rings.push(ring(climate, @land.at(@old_tree))) }

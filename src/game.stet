@@ -8,7 +8,10 @@ import ./forest { Forest }
 import ./goodwill { Goodwill }
 import ./grid { Area, Spot }
 import ./land
-import ./weather { Season, Strike, century }
+import ./weather { Climate, Season, Strike, Weather, century }
+import ./work { Job, NothingToDo }
+
+const burn_crews = 2  // They come with a planned burn, and put out what gets over its line.
 
 pub type Choice = fight | watch
 
@@ -27,6 +30,7 @@ pub type Event =
   | fizzled(Spot)  // lightning found nothing to burn
   | struck
   | alarm(Alarm)
+  | thinned(area: Area, count: Size)
   | fire_out  // it's the last one in the forest's log
   | new_year
   | ended
@@ -52,6 +56,43 @@ pub fn Game.set_crews(edit self, count: Crews) {
   require @phase is :spring
 
   @budget.set_crews(count)
+}
+
+pub fn Game.do_job(edit self, job: Job) -> Event {
+  require @phase is :spring
+
+  // A job is paid for in full, or else nothing happens at all.
+  claim if fails { identical(self, old self) }
+  claim if succeeds {
+    @budget.spent == (old @budget).spent + job.cost((old @forest).land)
+  }
+
+  claim @budget.grant == (old @budget).grant
+
+  spots = job.spots(@forest.land)
+  if spots.is_empty() { fail NothingToDo { task: job.task } }
+  @budget.pay(job.cost(@forest.land))
+  match job.task {
+    :thin => {
+      @forest.thin(spots)
+      :thinned(job.area, spots.size)
+    }
+    :burn => {
+      @record(planned_burn(@forest, job.area, @season.climate, edit @rng))
+      :fire_out
+    }
+  }
+}
+
+fn planned_burn(forest: Forest, area: Area, climate: Climate, edit rng: Rng) -> Fire {
+  weather = Weather.for_planned_burn(climate, edit rng)
+  var fire = Fire.light(forest.year, :planned, forest.land, weather, area, edit rng)
+  while not fire.is_out() {
+    crews.fight(edit fire, burn_crews)
+    fire.advance(edit rng)
+  }
+
+  fire
 }
 
 // Lets time pass until the next strike or the end of the year.
@@ -107,7 +148,7 @@ pub fn Game.respond(edit self, choice: Choice) -> Event {
   known = alarms(fire)
   if choice == :fight { fire.send_crews() }
   while not fire.is_out() {
-    if choice == :fight { crews.fight(edit fire, @budget.crews, _ => true) }
+    if choice == :fight { crews.fight(edit fire, @budget.crews) }
     fire.advance(edit @rng)
     if choice == :watch and alarms(fire).first_where(alarm => not known.has(alarm)) is some(alarm) {
       if not fire.is_out() {

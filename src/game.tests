@@ -1,3 +1,5 @@
+import ./budget { Shortfall }
+
 fn played(seed: Int, year: Int, choice: Choice) -> Game {
   var game = Game.new(seed)
   game.play_until(year, choice)
@@ -44,4 +46,49 @@ test "every strike on fuel waits for a choice, and the lookout never repeats an 
 test "the village pays more to a warden who puts fires out" {
   seed = each(0..10)
   expect played(seed, 10, :fight).budget.grant > played(seed, 10, :watch).budget.grant
+}
+
+fn area(name: Str) -> Area { Area.parse(name) else panic("that's no area") }
+
+test "thinning turns young trees into slash, only where it's ordered" {
+  var game = Game.new(7)
+  before = game.forest.land
+  expect game.do_job(Job { task: :thin, area: area("q14-s14") }) == :thinned(area("q14-s14"), 3)
+  expect game.budget.left() == 55
+  for spot in grid.spots {
+    (was, now) = (before.at(spot), game.forest.land.at(spot))
+    expect if area("q14-s14").has(spot) {
+      now.young == 0 and now.wood > was.wood
+    } else {
+      now == was
+    }
+  }
+
+  expect game.do_job(Job { task: :thin, area: area("q14-s14") }) fails NothingToDo { .. }
+  expect game.do_job(Job { task: :burn, area: area("a1-x14") }) fails Shortfall { left: 55, .. }
+}
+
+test "a planned burn around the village lights no home" (seed: Int) {
+  var game = Game.new(seed)
+  expect game.do_job(Job { task: :burn, area: area("v7-x12") }) == :fire_out
+  expect game.forest.fires[0].burns.all(
+    (spot, burn) => burn.cause != :lit or not land.village.has(spot)
+  )
+}
+
+// Counts the burns, out of a hundred, that take more than five patches outside their line.
+fn escapes(years_of_growth: Int, climate: Climate) -> Int {
+  var forest = Game.new(1).forest, rng = random.new(1), count = 0
+  for _ in 0..years_of_growth { forest.close_year(:ordinary, edit rng) }
+  for _ in 0..100 {
+    fire = planned_burn(forest, area("m8-p11"), climate, edit rng)
+    if fire.burns.size > 16 + 5 { count += 1 }
+  }
+
+  count
+}
+
+test "a planned burn is safe in light fuel, and a gamble in old fuel in a drought" {
+  expect escapes(0, :ordinary) < 5
+  expect escapes(50, :drought) > 30
 }

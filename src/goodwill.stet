@@ -13,7 +13,8 @@ pub fn grant(goodwill: Goodwill) -> Grant { 50 + goodwill }
 pub fn after_fire(goodwill: Goodwill, fire: Fire) -> Goodwill {
   is_caught = fire.fought_from is not none and fire.burns.size <= 15
   praise = if is_caught { 4 } else { 0 }
-  (goodwill + praise - fire.burns.size / 15 - fire.homes_lost()).clamp(0, 100)
+  smoke = fire.burns.size / 15 + if fire.kind == :planned { 1 } else { 0 }
+  (goodwill + praise - smoke - fire.homes_lost()).clamp(0, 100)
 }
 
 // Gratitude and grudges both fade.

@@ -27,6 +27,14 @@ pub fn column_letter(column: Column) -> Char { Char(u8(Int('A') + column)) }
 // The name that the player uses, such as "C7".
 pub fn Spot.name(self) -> Text { "{column_letter(@column)}{@row + 1}" }
 
+// Reads a name such as "c7", in lower case.
+pub fn Spot.parse(name: Str) -> Spot? {
+  letter = try name.get(0)
+  column = try Column.of(Int(letter) - Int('a'))
+  number = try name[1..].parse_digits(10)
+  Spot { column, row: try Row.of(number - 1) }
+}
+
 // A diagonal step counts as one, so a spot's eight neighbors are all at distance 1.
 pub fn Spot.distance_to(self, other: Spot) -> Int {
   max((@column - other.column).abs(), (@row - other.row).abs())
@@ -56,6 +64,16 @@ pub fn Area.between(a: Spot, b: Spot) -> Area {
   }
 }
 
+// Reads "c7-e9", or "c7" for one spot.
+pub fn Area.parse(name: Str) -> Area? {
+  (first, last) = name.cut('-')
+  Area.between(try Spot.parse(first), try Spot.parse(last else first))
+}
+
+pub fn Area.name(self) -> Text {
+  if @first == @last { @first.name() } else { "{@first.name()}-{@last.name()}" }
+}
+
 pub fn Area.has(self, spot: Spot) -> Bool {
   @first.column <= spot.column <= @last.column and @first.row <= spot.row <= @last.row
 }
@@ -68,3 +86,14 @@ expect Spot { column: 0, row: 0 }.neighbors().map(spot => spot.name()) == ["B1",
 test "the neighbors are the spots at distance 1" (spot: Spot, other: Spot) {
   expect spot.neighbors().has(other) == (spot.distance_to(other) == 1)
 }
+
+test "an area's name reads back" (a: Spot, b: Spot) {
+  area = Area.between(a, b)
+  expect Area.parse(area.name().lower_ascii()) == area
+}
+
+expect Area.parse("e7-c9")?.name() == "C7-E9"
+
+expect Area.parse(
+  each("", "a", "a0", "a15", "y1", "a+1", "é1", "aé", "a1-", "a1-b2-c3", "a99999999999999999999")
+) is none

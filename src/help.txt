@@ -1,4 +1,8 @@
 In spring
+  thin U7-V12       fell the young trees between two corners, at $5k a patch;
+                    the slash stays on the ground
+  burn U7-V12       light a planned burn, at $6k and $3k a patch; it can climb
+                    into crowded pines, or escape, most of all in a drought
   crews 3           keep this many crews, at $15k each a year
   next              go on into summer (n for short)
   next 10           go through ten years, stopping only for lightning

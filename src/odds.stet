@@ -4,6 +4,9 @@ import ./grid { Direction }
 import ./patch { Patch }
 import ./weather { Dryness, Wind }
 
+// The chance that flames even get to try the fuel outside a planned burn's line.
+pub const of_crossing_a_line = 15
+
 // The chance that flames in `source` cross into `target`, which lies in that direction.
 pub fn of_spread(
   source: Patch,

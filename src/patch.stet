@@ -58,6 +58,16 @@ pub fn Patch.grown(self, climate: Climate, is_seeded: Bool) -> Patch {
   }
 }
 
+pub fn Patch.needs_thinning(self) -> Bool { @young >= 10 or @crowns > 60 }
+
+// Thinning fells the young trees and opens the crowns, but leaves the slash on the ground.
+pub fn Patch.thinned(self) -> Patch {
+  // No ladder is left for a fire to climb.
+  claim result.young == 0 and result.ladder() < least_ladder
+
+  Patch { ..self, wood: plus(@wood, @young / 3), young: 0, crowns: min(@crowns, 50) }
+}
+
 // What a fire on the ground leaves. It clears the lower layers, and heavy fuel scorches some
 // crowns.
 pub fn Patch.underburned(self) -> Patch {

@@ -9,6 +9,7 @@ import ./grid { Spot }
 import ./land
 import ./patch { Cover }
 import ./weather { Wind }
+import ./work { Task }
 
 const first_calendar_year = 1911
 
@@ -41,6 +42,11 @@ pub fn crews(count: Int) -> Text { count.with_noun("crew", "crews") }
 
 pub fn shortfall(short: Shortfall) -> Text {
   "That costs {money(short.cost)}, and you have {money(short.left)} left this year."
+}
+
+pub table nothing_to_do(task: Task) -> Str {
+  :thin => "Nothing there needs thinning."
+  :burn => "There isn't enough fuel there to carry a burn."
 }
 
 // The state of things in spring.
@@ -96,17 +102,26 @@ pub fn alarm(reason: Alarm, fire: Fire) -> Text {
   "The lookout calls on day {fire.day + 1}: {news}!"
 }
 
+// A little fire just over the line is to be expected.
+pub fn has_escaped(fire: Fire) -> Bool {
+  fire.burns.count((spot, _) => not fire.origin.has(spot)) > 5
+}
+
 // One sentence on the fire at this position in the log.
 pub fn fire_summary(forest: Forest, index: Size) -> Text {
   fire = forest.fires[index]
   response = match fire.fought_from {
+    none if fire.kind == :planned => if has_escaped(fire) {
+      "a planned burn that ESCAPED"
+    } else {
+      "a planned burn"
+    }
     none => "watched"
     some(0) => "fought"
     some(day) => "fought from day {day + 1}"
   }
 
-  var text =
-    "Fire {index + 1}, at {fire.origin.first.name()}, {response}: {patches(fire.burns.size)}"
+  var text = "Fire {index + 1}, at {fire.origin.name()}, {response}: {patches(fire.burns.size)}"
   if fire.crowned_count() > 0 { text.add(", {fire.crowned_count()} in the crowns") }
   text.add(".")
   if fire.homes_lost() > 0 { text.add(" {fire.homes_lost()} HOMES BURNED.") }

@@ -6,6 +6,7 @@ import ./game { Choice, Event, Game }
 import ./grid { Spot }
 import ./maps
 import ./report
+import ./work { NothingToDo }
 
 const help_text: [u8] = embed "help.txt"
 
@@ -26,6 +27,7 @@ pub fn Session.reply(edit self, line: Str) -> List<Text> {
   lines = @obey(command.parse(line)) catch failure {
     report.paragraph(match failure {
       Mistake(mistake) => mistake.advice
+      NothingToDo(idle) => "{report.nothing_to_do(idle.task)}"
       Shortfall(short) => report.shortfall(short)
     })
   }
@@ -49,6 +51,10 @@ fn Session.obey(edit self, command: Command) -> List<Text> {
       @live_map(fire)
     } else {
       maps.forest_map(@game.forest)
+    }
+    :work(job) => {
+      @insist_on_spring()
+      @tell(@game.do_job(job))
     }
     :crews(count) => {
       @insist_on_spring()
@@ -106,6 +112,7 @@ fn Session.tell(edit self, event: Event) -> List<Text> {
     :fizzled(spot) => [report.fizzle(spot)]
     :struck => @ask_about_fire(fire => report.strike(fire))
     :alarm(reason) => @ask_about_fire(fire => report.alarm(reason, fire))
+    :thinned(area, count) => ["Thinned {report.patches(count)} at {area.name()}."]
     :fire_out => @tell_of_last_fire()
     :new_year => @tell_of_spring()
     :ended => []
@@ -132,7 +139,13 @@ fn Session.tell_of_last_fire(edit self) -> List<Text> {
   // The warden would want to think again after a loss.
   if fire.homes_lost() > 0 or forest.fatal_fire == index { @stop_skipping() }
   summary = report.paragraph(report.fire_summary(forest, index))
-  if @standing is not none or fire.burns.size < 10 { return summary }
+  is_worth_a_map = if fire.kind == :planned {
+    report.has_escaped(fire)
+  } else {
+    fire.burns.size >= 10
+  }
+
+  if @standing is not none or not is_worth_a_map { return summary }
   maps.fire_map(fire, @old_tree_before(index)) + summary
 }
 

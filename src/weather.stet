@@ -76,6 +76,19 @@ fn summer_weather(climate: Climate, edit rng: Rng) -> Weather {
   Weather { dryness, winds }
 }
 
+// A planned burn waits for a quiet day, but can't count on the days after it.
+pub fn Weather.for_planned_burn(climate: Climate, edit rng: Rng) -> Weather {
+  dryness: Dryness = match climate {
+    :wet => :damp
+    :ordinary => :dry
+    :drought => :parched
+  }
+
+  quiet = Wind { toward: :east, strength: :calm }
+  later = any_wind(edit rng)
+  Weather { dryness, winds: [quiet, later, later, later, later] }
+}
+
 // Most winds blow from the west, toward the village.
 fn any_wind(edit rng: Rng) -> Wind {
   Wind {
