@@ -2,16 +2,17 @@
 import ./budget { Crews }
 import ./game { Choice }
 import ./grid { Area }
-import ./weather { century }
+import ./weather { Years, century }
 import ./work { Job, Task }
-
-pub type Years = Int where 1 <= it <= century
 
 pub type Command =
   | nothing
   | help
   | map
   | work(Job)
+  | order(Job, interval: Years)
+  | orders
+  | cancel(Int)
   | crews(Crews)
   | next(years: Years, standing: Choice?)
   | stop
@@ -30,6 +31,10 @@ pub fn parse(line: Str) -> Command {
     ["map" | "m"] => :map
     ["thin", ..] => parse_work(:thin, words[1..])
     ["burn", ..] => parse_work(:burn, words[1..])
+    ["orders"] => :orders
+    ["cancel", ..] => :cancel(parse_number(words[1..]) else fail Mistake {
+      advice: "Give the order's number, as in cancel 2. Say orders to list them.",
+    })
     ["crews" | "crew", ..] => parse_crews(words[1..]) else fail Mistake {
       advice: "Say how many crews to have, as in crews 3. You always keep at least one.",
     }
@@ -48,12 +53,25 @@ fn parse_years(word: Str) -> Years? { Years.of(try word.to_int()) }
 
 fn parse_work(task: Task, words: [Str]) -> Command {
   if words is [name] and Area.parse(name) is some(area) { return :work(Job { task, area }) }
-  fail Mistake { advice: "Name a patch or two corners, from A1 to X14, as in {task.name} U7-V12." }
+  if words is [name, "every", years]
+      and Area.parse(name) is some(area)
+      and parse_years(years) is some(interval) {
+    return :order(Job { task, area }, interval)
+  }
+
+  fail Mistake {
+    advice: "Name a patch or two corners, from A1 to X14, as in {task.name} U7-V12. "
+      + "To repeat it, add every 10, with 1 to {century} years.",
+  }
+}
+
+fn parse_number(words: [Str]) -> Int? {
+  [word] = words else return none
+  word.to_int()
 }
 
 fn parse_crews(words: [Str]) -> Command? {
-  [count] = words else return none
-  :crews(try Crews.of(try u8.of(try count.to_int())))
+  :crews(try Crews.of(try u8.of(try parse_number(words))))
 }
 
 fn parse_next(words: [Str]) -> Command? {
@@ -68,6 +86,8 @@ fn parse_next(words: [Str]) -> Command? {
 expect parse("  NEXT 10  Watch ") == :next(10, :watch)
 expect parse("Thin U7-V12") is :work(Job { task: :thin, area }) and area.name() == "U7-V12"
 expect parse(each("burn", "burn z9", "thin a1 b2")) fails Mistake { .. }
+expect parse("burn a1 every 8") is :order(_, 8)
+expect parse(each("burn a1 every", "burn a1 every 0", "cancel", "cancel x")) fails Mistake { .. }
 expect parse("crews 3") == :crews(3)
 expect parse(each("crews", "crews 0", "crews -1", "crews 256")) fails Mistake { .. }
 expect parse("n") == :next(1, none)

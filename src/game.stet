@@ -31,7 +31,7 @@ pub type Event =
   | struck
   | alarm(Alarm)
   | thinned(area: Area, count: Size)
-  | fire_out  // it's the last one in the forest's log
+  | fire_out(index: Size)  // its position in the forest's log
   | new_year
   | ended
 
@@ -77,10 +77,7 @@ pub fn Game.do_job(edit self, job: Job) -> Event {
       @forest.thin(spots)
       :thinned(job.area, spots.size)
     }
-    :burn => {
-      @record(planned_burn(@forest, job.area, @season.climate, edit @rng))
-      :fire_out
-    }
+    :burn => @record(planned_burn(@forest, job.area, @season.climate, edit @rng))
   }
 }
 
@@ -160,7 +157,6 @@ pub fn Game.respond(edit self, choice: Choice) -> Event {
 
   @phase = :summer
   @record(fire)
-  :fire_out
 }
 
 // The alarms that a fire has earned so far. It never loses one, so each is raised once.
@@ -172,10 +168,11 @@ fn alarms(fire: Fire) -> List<Alarm> {
   })
 }
 
-fn Game.record(edit self, take fire: Fire) {
+fn Game.record(edit self, take fire: Fire) -> Event {
   @goodwill = goodwill.after_fire(@goodwill, fire)
   @forest.record(fire)
   if @forest.land.homes() == 0 { @phase = :over(:village_lost) }
+  :fire_out(@forest.fires.size - 1)
 }
 
 // Plays on until the given year's spring or the end, making the same choice for every fire.

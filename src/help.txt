@@ -3,6 +3,9 @@ In spring
                     the slash stays on the ground
   burn U7-V12       light a planned burn, at $6k and $3k a patch; it can climb
                     into crowded pines, or escape, most of all in a drought
+  burn U7-V12 every 8
+                    a standing order, to thin or burn now and every 8 years;
+                    it waits if money is short, and a burn waits out a drought
   crews 3           keep this many crews, at $15k each a year
   next              go on into summer (n for short)
   next 10           go through ten years, stopping only for lightning
@@ -13,4 +16,5 @@ When lightning strikes
   watch             let it burn; the lookout calls if it gets worse (w)
 At any time
   map               the forest, or the fire that's burning (m)
+  orders, cancel 2  list the standing orders, or drop one
   help, quit

@@ -7,6 +7,7 @@ import ./game { Alarm, Game }
 import ./goodwill
 import ./grid { Spot }
 import ./land
+import ./orders { Orders }
 import ./patch { Cover }
 import ./weather { Wind }
 import ./work { Task }
@@ -59,6 +60,19 @@ pub fn briefing(game: Game) -> List<Text> {
     "The village ({land.homes()} homes) is {goodwill.mood(game.goodwill)}, and grants you {money(game.budget.grant)}.",
     "Pines: {stands.join(", ")}.",
   ]
+}
+
+pub fn order_list(orders: Orders, game: Game) -> List<Text> {
+  if orders.list.is_empty() {
+    return ["You have no standing orders. Give one as in burn U7-V12 every 8."]
+  }
+
+  List.filled_by(orders.list.size, at => {
+    order = orders.list[at]
+    timing = if order.due <= game.forest.year { "overdue" } else { "next in {calendar(order.due)}" }
+    cost = money(order.job.cost(game.forest.land))
+    "{at + 1}. {order.job.name()} every {order.interval}: {timing}, and {cost} as it stands"
+  })
 }
 
 fn wind_phrase(wind: Wind) -> Text {

@@ -5,6 +5,7 @@ import ./fire { Fire }
 import ./game { Choice, Event, Game }
 import ./grid { Spot }
 import ./maps
+import ./orders { Orders, Outcome }
 import ./report
 import ./work { NothingToDo }
 
@@ -13,6 +14,7 @@ const help_text: [u8] = embed "help.txt"
 pub type Session {
   pub readonly game: Game,
   pub readonly has_quit: Bool = false,
+  orders: Orders = Orders.new(),
   resume_year: Int = 1,      // the springs before this one pass without a prompt
   standing: Choice? = none,  // the answer to each fire until then
 }
@@ -55,6 +57,15 @@ fn Session.obey(edit self, command: Command) -> List<Text> {
     :work(job) => {
       @insist_on_spring()
       @tell(@game.do_job(job))
+    }
+    :order(job, interval) => {
+      @insist_on_spring()
+      @tell_of_order(@orders.give(job, interval, edit @game))
+    }
+    :orders => report.order_list(@orders, @game)
+    :cancel(number) => {
+      order = @orders.cancel(number) else fail Mistake { advice: "There's no order {number}." }
+      ["Canceled the order to {order.job.name()}."]
     }
     :crews(count) => {
       @insist_on_spring()
@@ -113,9 +124,24 @@ fn Session.tell(edit self, event: Event) -> List<Text> {
     :struck => @ask_about_fire(fire => report.strike(fire))
     :alarm(reason) => @ask_about_fire(fire => report.alarm(reason, fire))
     :thinned(area, count) => ["Thinned {report.patches(count)} at {area.name()}."]
-    :fire_out => @tell_of_last_fire()
-    :new_year => @tell_of_spring()
+    :fire_out(index) => @tell_of_fire(index)
+    :new_year => @begin_year()
     :ended => []
+  }
+}
+
+fn Session.begin_year(edit self) -> List<Text> {
+  var lines = @tell_of_spring()
+  for outcome in @orders.carry_out(edit @game) { lines += @tell_of_order(outcome) }
+  lines
+}
+
+fn Session.tell_of_order(edit self, outcome: Outcome) -> List<Text> {
+  match outcome {
+    :done(event) => @tell(event)
+    :not_needed(job) => ["There's no need to {job.name()} this time."]
+    :waits_for_money(job, cost) => ["The order to {job.name()} waits for {report.money(cost)}."]
+    :waits_for_rain(job) => ["The order to {job.name()} waits for the drought to end."]
   }
 }
 
@@ -131,9 +157,8 @@ fn Session.ask_about_fire(self, news: fn(Fire) -> Text) -> List<Text> {
   headline + @live_map(fire) + report.conditions(fire)
 }
 
-fn Session.tell_of_last_fire(edit self) -> List<Text> {
+fn Session.tell_of_fire(edit self, index: Size) -> List<Text> {
   forest = @game.forest
-  index = forest.fires.size - 1
   fire = forest.fires[index]
 
   // The warden would want to think again after a loss.

@@ -46,3 +46,12 @@ test "crews are paid from the budget, and stay on from year to year" {
   expect session.say("crews 4").starts_with("> $40k to spend, and 4 crews paid.")
   expect session.say("next 3 fight").contains("4 crews paid")
 }
+
+test "a standing order is carried out in the springs that are skipped" {
+  var session = Session.new(7)
+  expect session.say("thin q14-s14 every 6").starts_with("Thinned 3 patches at Q14-S14.")
+  expect session.say("orders").starts_with("1. thin Q14-S14 every 6: next in 1917")
+  expect session.say("next 8 fight").count("Thinned") == 1
+  expect session.say("cancel 1").starts_with("Canceled the order to thin Q14-S14.")
+  expect session.say("next 8 fight").count("Thinned") == 0
+}

@@ -7,6 +7,8 @@ pub const century = 100
 
 pub type Year = Int where 1 <= it <= century
 
+pub type Years = Int where 1 <= it <= century
+
 pub table Climate | title: Str         | growth: Int {
   wet             | "a wet year"       | 3
   ordinary        | "an ordinary year" | 2

@@ -11,6 +11,8 @@ pub table Task | setup: u8 | price_per_patch: u8 {
 
 pub data Job { task: Task, area: Area }
 
+pub fn Job.name(self) -> Text { "{@task.name} {@area.name()}" }
+
 // The area has no patch that the task would change.
 pub data NothingToDo { task: Task }
 
