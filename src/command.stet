@@ -1,7 +1,8 @@
 // Reads what the player types.
 import ./budget { Crews }
 import ./game { Choice }
-import ./grid { Area }
+import ./grid { Area, Spot }
+import ./maps { Layer }
 import ./weather { Years, century }
 import ./work { Job, Task }
 
@@ -9,6 +10,11 @@ pub type Command =
   | nothing
   | help
   | map
+  | layer_map(Layer)
+  | history_map
+  | look(Spot)
+  | log
+  | fire(number: Int)
   | work(Job)
   | order(Job, interval: Years)
   | orders
@@ -29,6 +35,16 @@ pub fn parse(line: Str) -> Command {
     [] => :nothing
     ["help" | "?"] => :help
     ["map" | "m"] => :map
+    ["map" | "m", "fires"] => :history_map
+    ["map" | "m", name] if Layer.from_name(name) is some(layer) => :layer_map(layer)
+    ["map" | "m", ..] => fail Mistake {
+      advice: "The maps are: map, map grass, map wood, map young, map crowns and map fires.",
+    }
+    ["look" | "l", name] if Spot.parse(name) is some(spot) => :look(spot)
+    ["look" | "l", ..] => fail Mistake { advice: "Name a patch from A1 to X14, as in look U9." }
+    ["log"] => :log
+    ["fire", ..] => :fire(parse_number(words[1..])
+      else fail Mistake { advice: "Give the fire's number, as in fire 12. Say log to list them." })
     ["thin", ..] => parse_work(:thin, words[1..])
     ["burn", ..] => parse_work(:burn, words[1..])
     ["orders"] => :orders
@@ -88,6 +104,11 @@ expect parse("Thin U7-V12") is :work(Job { task: :thin, area }) and area.name() 
 expect parse(each("burn", "burn z9", "thin a1 b2")) fails Mistake { .. }
 expect parse("burn a1 every 8") is :order(_, 8)
 expect parse(each("burn a1 every", "burn a1 every 0", "cancel", "cancel x")) fails Mistake { .. }
+
+expect parse("map young") == :layer_map(:young)
+  and parse("look B3") == :look(Spot { column: 1, row: 2 })
+
+expect parse(each("map rain", "look", "look a0", "fire")) fails Mistake { .. }
 expect parse("crews 3") == :crews(3)
 expect parse(each("crews", "crews 0", "crews -1", "crews 256")) fails Mistake { .. }
 expect parse("n") == :next(1, none)

@@ -48,6 +48,11 @@ pub fn Forest.generate(edit rng: Rng) -> Forest {
 
 pub fn Forest.is_tree_alive(self) -> Bool { @fatal_fire is none }
 
+// The position in the log of the last fire that reached this spot.
+pub fn Forest.last_fire_at(self, spot: Spot) -> Size? {
+  @fires.find_last_where(fire => fire.burns.has(spot))
+}
+
 // Enters a fire that's over in the log, and leaves its marks on the land and the tree.
 pub fn Forest.record(edit self, take fire: Fire) {
   require fire.year == @year and fire.land == @land

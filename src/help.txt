@@ -16,5 +16,9 @@ When lightning strikes
   watch             let it burn; the lookout calls if it gets worse (w)
 At any time
   map               the forest, or the fire that's burning (m)
+  map grass         one layer of fuel (or: map wood, map young, map crowns)
+  map fires         how long since each patch burned
+  look U9           one patch from the side, and how it last burned (l)
+  log, fire 12      list the past fires, or map one
   orders, cancel 2  list the standing orders, or drop one
   help, quit

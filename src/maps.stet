@@ -2,7 +2,9 @@
 import ./fire { Fire }
 import ./forest { Forest }
 import ./grid { Spot }
-import ./patch { Cover }
+import ./patch { Cover, Patch }
+
+pub type Layer = grass | wood | young | crowns
 
 // The spot that's `marked` stands in brackets, so that the eye finds it.
 fn draw(key: [Text], marked: Spot?, symbol_at: fn(Spot) -> Char) -> List<Text> {
@@ -33,6 +35,53 @@ pub fn forest_map(forest: Forest) -> List<Text> {
   draw(cover_key() + ["", "North is up, and uphill.", "Blanks are bare rock."], none, spot => {
     if spot == forest.old_tree and forest.is_tree_alive() { return '@' }
     forest.land.at(spot).cover().symbol
+  })
+}
+
+// How full one layer is in each patch, in tenths.
+pub fn layer_map(forest: Forest, layer: Layer) -> List<Text> {
+  title = match layer {
+    :grass => "Grass"
+    :wood => "Fallen wood"
+    :young => "Young trees"
+    :crowns => "Crowns"
+  }
+
+  draw(["{title}", ". under 10%", "1 to 9, in tenths"], none, spot => {
+    patch = forest.land.at(spot)
+    if patch.ground != :soil { return patch.cover().symbol }
+    tenths = load_of(patch, layer) / 10
+    if tenths == 0 { '.' } else { digit(min(tenths, 9)) }
+  })
+}
+
+fn load_of(patch: Patch, layer: Layer) -> Int {
+  match layer {
+    :grass => patch.grass
+    :wood => patch.wood
+    :young => patch.young
+    :crowns => patch.crowns
+  }
+}
+
+fn digit(value: Int) -> Char { Char(u8(Int('0') + value)) }
+
+// How long it's been since each patch burned.
+pub fn history_map(forest: Forest) -> List<Text> {
+  key: List<Text> = [
+    "Years since a fire",
+    ". under 10",
+    "1 to 9, in decades",
+    "- none in your time",
+    "# killed by its last fire",
+  ]
+  draw(key, none, spot => {
+    patch = forest.land.at(spot)
+    if patch.ground != :soil { return patch.cover().symbol }
+    fire = forest.fires[forest.last_fire_at(spot) else return '-']
+    if fire.is_crowned(spot) { return '#' }
+    decades = (forest.year - fire.year) / 10
+    if decades == 0 { '.' } else { digit(decades) }
   })
 }
 

@@ -38,3 +38,20 @@ test "a fire's map shows just what it burned, and how" (seed: Int) {
     }
   }
 }
+
+test "a layer's map gives its load in tenths" {
+  forest = Game.new(7).forest
+  expect symbol(layer_map(forest, :wood), forest.old_tree) == '2'
+  expect symbol(layer_map(forest, :crowns), forest.old_tree) == '6'
+  expect symbol(layer_map(forest, each(Layer.all)), Spot { column: 23, row: 8 }) == 'H'
+}
+
+test "the map of past fires counts the decades since each patch burned" {
+  var game = Game.new(7)
+  struck = game.season.strikes[0].spot
+  expect symbol(history_map(game.forest), struck) == '-'
+  game.play_until(10, :fight)
+  expect symbol(history_map(game.forest), struck) == '.'
+  game.play_until(11, :fight)
+  expect symbol(history_map(game.forest), struck) == '1'
+}

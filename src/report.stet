@@ -147,3 +147,12 @@ pub fn fire_summary(forest: Forest, index: Size) -> Text {
 
   text
 }
+
+pub fn dated_summary(forest: Forest, index: Size) -> List<Text> {
+  paragraph("{calendar(forest.fires[index].year)}: {fire_summary(forest, index)}")
+}
+
+pub fn fire_log(forest: Forest) -> List<Text> {
+  if forest.fires.is_empty() { return ["There have been no fires in your time."] }
+  List.filled_by(forest.fires.size, index => index).flat_map(index => dated_summary(forest, index))
+}

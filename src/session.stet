@@ -7,6 +7,7 @@ import ./grid { Spot }
 import ./maps
 import ./orders { Orders, Outcome }
 import ./report
+import ./views
 import ./work { NothingToDo }
 
 const help_text: [u8] = embed "help.txt"
@@ -53,6 +54,17 @@ fn Session.obey(edit self, command: Command) -> List<Text> {
       @live_map(fire)
     } else {
       maps.forest_map(@game.forest)
+    }
+    :layer_map(layer) => maps.layer_map(@game.forest, layer)
+    :history_map => maps.history_map(@game.forest)
+    :look(spot) => views.look(@game.forest, spot)
+    :log => report.fire_log(@game.forest)
+    :fire(number) => {
+      if not 1 <= number <= @game.forest.fires.size {
+        fail Mistake { advice: "There's no fire {number} in the log." }
+      }
+
+      @past_map(number - 1) + report.dated_summary(@game.forest, number - 1)
     }
     :work(job) => {
       @insist_on_spring()
@@ -171,7 +183,11 @@ fn Session.tell_of_fire(edit self, index: Size) -> List<Text> {
   }
 
   if @standing is not none or not is_worth_a_map { return summary }
-  maps.fire_map(fire, @old_tree_before(index)) + summary
+  @past_map(index) + summary
+}
+
+fn Session.past_map(self, index: Size) -> List<Text> {
+  maps.fire_map(@game.forest.fires[index], @old_tree_before(index))
 }
 
 fn Session.live_map(self, fire: Fire) -> List<Text> {

@@ -55,3 +55,12 @@ test "a standing order is carried out in the springs that are skipped" {
   expect session.say("cancel 1").starts_with("Canceled the order to thin Q14-S14.")
   expect session.say("next 8 fight").count("Thinned") == 0
 }
+
+test "the log lists past fires, and each can be mapped again" {
+  var session = Session.new(7)
+  expect session.say("fire 1").starts_with("There's no fire 1 in the log.")
+  _ = session.say("next 1 watch")
+  expect session.say("log").starts_with("1911: Fire 1, at K8, watched:")
+  expect session.say("fire 1").contains("[.]")
+  expect session.say(each("fire 0", "fire -9223372036854775808")).starts_with("There's no fire")
+}
