@@ -13,6 +13,7 @@ pub type Command =
   | layer_map(Layer)
   | history_map
   | look(Spot)
+  | tree
   | log
   | fire(number: Int)
   | work(Job)
@@ -42,6 +43,7 @@ pub fn parse(line: Str) -> Command {
     }
     ["look" | "l", name] if Spot.parse(name) is some(spot) => :look(spot)
     ["look" | "l", ..] => fail Mistake { advice: "Name a patch from A1 to X14, as in look U9." }
+    ["tree" | "t"] => :tree
     ["log"] => :log
     ["fire", ..] => :fire(parse_number(words[1..])
       else fail Mistake { advice: "Give the fire's number, as in fire 12. Say log to list them." })

@@ -19,6 +19,7 @@ At any time
   map grass         one layer of fuel (or: map wood, map young, map crowns)
   map fires         how long since each patch burned
   look U9           one patch from the side, and how it last burned (l)
+  tree              the old tree's rings and scars (t)
   log, fire 12      list the past fires, or map one
   orders, cancel 2  list the standing orders, or drop one
   help, quit

@@ -7,6 +7,7 @@ import ./grid { Spot }
 import ./maps
 import ./orders { Orders, Outcome }
 import ./report
+import ./story
 import ./views
 import ./work { NothingToDo }
 
@@ -58,6 +59,7 @@ fn Session.obey(edit self, command: Command) -> List<Text> {
     :layer_map(layer) => maps.layer_map(@game.forest, layer)
     :history_map => maps.history_map(@game.forest)
     :look(spot) => views.look(@game.forest, spot)
+    :tree => story.tree_record(@game.forest)
     :log => report.fire_log(@game.forest)
     :fire(number) => {
       if not 1 <= number <= @game.forest.fires.size {
