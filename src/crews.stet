@@ -1,7 +1,6 @@
 // What crews can do against a fire.
 import ./fire { Fire }
 import ./grid { Spot }
-import ./land
 
 const daily_effort = 3  // for each crew
 
@@ -19,7 +18,7 @@ pub fn fight(edit fire: Fire, crews: u8) {
   if fire.day == 0 { return }
 
   var effort_left = Int(crews) * daily_effort
-  for spot in fire.front().sorted_by(spot => land.distance_to_village(spot)) {
+  for spot in fire.front().sorted_by(spot => grid.distance_to_village(spot)) {
     if effort_to_douse(fire, spot) is some(effort) and effort <= effort_left {
       fire.douse(spot)
       effort_left -= effort

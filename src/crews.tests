@@ -47,5 +47,5 @@ test "crews start on the side nearest the village, and leave the crowns alone" (
 
   // A choked patch takes a crew the whole day.
   expect fire.doused.size == min(on_ground.size, 1)
-  expect fire.doused.keys().first() == on_ground.min_by(spot => land.distance_to_village(spot))
+  expect fire.doused.keys().first() == on_ground.min_by(spot => grid.distance_to_village(spot))
 }

@@ -7,7 +7,6 @@ import ./fire { Fire }
 import ./forest { Forest }
 import ./goodwill { Goodwill }
 import ./grid { Area, Spot }
-import ./land
 import ./weather { Climate, Season, Strike, Weather, century }
 import ./work { Job, NothingToDo }
 
@@ -162,7 +161,7 @@ pub fn Game.respond(edit self, choice: Choice) -> Event {
 // The alarms that a fire has earned so far. It never loses one, so each is raised once.
 fn alarms(fire: Fire) -> List<Alarm> {
   Alarm.all.filter(alarm => match alarm {
-    :near_village => fire.burns.any((spot, _) => land.distance_to_village(spot) <= 3)
+    :near_village => fire.burns.any((spot, _) => grid.distance_to_village(spot) <= 3)
     :crowning => fire.crowned_count() > 0
     :gale => fire.weather.winds.first_items(fire.day + 1).any(wind => wind.strength == :gale)
   })

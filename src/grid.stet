@@ -22,6 +22,9 @@ pub table Direction | across: Int | down: Int {
 pub const spots: List<Spot> =
   List.filled_by(width * height, i => Spot { column: i % width, row: i / width })
 
+// The village is on the east edge, downwind of the forest on most days.
+pub const village: List<Spot> = spots.filter(spot => spot.column >= 22 and 7 <= spot.row <= 10)
+
 pub fn column_letter(column: Column) -> Char { Char(u8(Int('A') + column)) }
 
 // The name that the player uses, such as "C7".
@@ -39,6 +42,12 @@ pub fn Spot.parse(name: Str) -> Spot? {
 pub fn Spot.distance_to(self, other: Spot) -> Int {
   max((@column - other.column).abs(), (@row - other.row).abs())
 }
+
+pub fn distance_to_nearest(spot: Spot, others: [Spot]) -> Int {
+  others.map(other => spot.distance_to(other)).min() else panic("there's nothing to measure to")
+}
+
+pub fn distance_to_village(spot: Spot) -> Int { distance_to_nearest(spot, village) }
 
 // Returns none if that's off the map.
 pub fn Spot.moved(self, direction: Direction, steps: u8 = 1) -> Spot? {

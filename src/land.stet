@@ -1,13 +1,10 @@
 // The whole mountain, and how a new one is laid out.
 import random { Rng }
-import ./grid { Spot }
+import ./grid { Spot, distance_to_nearest, village }
 import ./patch { Patch, homes_per_patch }
 import ./weather { Climate }
 
 pub data Land { rows: [[Patch; grid.width]; grid.height] }
-
-// The village is on the east edge, downwind of the forest on most days.
-pub const village: List<Spot> = grid.spots.filter(spot => spot.column >= 22 and 7 <= spot.row <= 10)
 
 pub fn Land.filled(patch: Patch) -> Land { Land { rows: [[patch; grid.width]; grid.height] } }
 
@@ -55,12 +52,6 @@ pub fn Land.generate(edit rng: Rng) -> Land {
   land.carve_creek(edit rng)
   for spot in village { land.set(spot, Patch { ground: :homes }) }
   land
-}
-
-pub fn distance_to_village(spot: Spot) -> Int { distance_to_nearest(spot, village) }
-
-fn distance_to_nearest(spot: Spot, others: [Spot]) -> Int {
-  others.map(other => spot.distance_to(other)).min() else panic("there's nothing to measure to")
 }
 
 // Half of the ridge is bare, and outcrops thin out below it.

@@ -6,7 +6,6 @@ import ./forest { Forest }
 import ./game { Alarm, Game }
 import ./goodwill
 import ./grid { Spot }
-import ./land
 import ./orders { Orders }
 import ./patch { Cover }
 import ./weather { Wind }
@@ -84,7 +83,7 @@ fn wind_phrase(wind: Wind) -> Text {
 pub fn conditions(fire: Fire) -> List<Text> {
   wind = fire.wind() else panic("the fire is out")
   front = fire.front()
-  distance = front.map(spot => land.distance_to_village(spot)).min() else panic("the fire is out")
+  distance = front.map(spot => grid.distance_to_village(spot)).min() else panic("the fire is out")
   nearness = if distance == 0 { "in the village" } else { "{patches(distance)} from the village" }
   aloft = if front.any(spot => fire.is_crowned(spot)) {
     " It's in the crowns, where no crew can go."

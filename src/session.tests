@@ -60,7 +60,7 @@ test "the log lists past fires, and each can be mapped again" {
   var session = Session.new(7)
   expect session.say("fire 1").starts_with("There's no fire 1 in the log.")
   _ = session.say("next 1 watch")
-  expect session.say("log").starts_with("1911: Fire 1, at K8, watched:")
+  expect session.say("log").starts_with("1911: Fire 1, at F8, watched:")
   expect session.say("fire 1").contains("[.]")
   expect session.say(each("fire 0", "fire -9223372036854775808")).starts_with("There's no fire")
 }

@@ -41,6 +41,9 @@ pub data Strike { spot: Spot, weather: Weather }
 
 pub data Season { climate: Climate, strikes: List<Strike> }
 
+// Lightning spares the village, since a warden could do nothing about that.
+const wild_spots: List<Spot> = grid.spots.filter(spot => not grid.village.has(spot))
+
 // Stream 0 of a seed is left for the mountain and its fires.
 pub fn Season.of(seed: Int, year: Year) -> Season {
   var rng = random.stream(seed, year)
@@ -55,7 +58,7 @@ pub fn Season.of(seed: Int, year: Year) -> Season {
 
   var strikes = List<Strike>()
   for _ in 0..strike_count {
-    spot = rng.choice(grid.spots) else panic("the map is empty")
+    spot = rng.choice(wild_spots) else panic("the map is empty")
     strikes.push(Strike { spot, weather: summer_weather(climate, edit rng) })
   }
 
@@ -117,4 +120,9 @@ test "droughts are more common late in the century" {
   }
 
   expect 50 < early and early * 3 < late * 2
+}
+
+test "lightning never strikes the village" {
+  strikes = Season.of(each(0..20), each(1..=century)).strikes
+  expect strikes.all(strike => grid.distance_to_village(strike.spot) > 0)
 }
