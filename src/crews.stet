@@ -9,7 +9,7 @@ const daily_effort = 3  // for each crew
 fn effort_to_douse(fire: Fire, spot: Spot) -> Int? {
   if fire.is_crowned(spot) { return none }
   is_gale = fire.wind()?.strength == :gale
-  1 + fire.land.at(spot).ladder() / 50 + if is_gale { 1 } else { 0 }
+  1 + fire.land.at(spot).ladder() / 70 + if is_gale { 1 } else { 0 }
 }
 
 // A day's work on the burning patches, nearest the village first.

@@ -63,9 +63,13 @@ test "in choked pines, the same weather lifts it into the crowns" {
 test "a crown fire runs a little way into open pines, and drops to the ground" {
   var land = Land.filled(open_pines)
   for spot in grid.spots.filter(spot => spot.column < 10) { land.set(spot, choked_pines) }
+  for spot in grid.spots.filter(spot => spot.column == 10) {
+    land.set(spot, Patch { ..open_pines, wood: 40, young: 20 })
+  }
+
   fires = List.filled_by(10, seed => burn_out(land, steady(:strong), west_side, seed))
 
-  // Each patch at the edge has about one chance in four, so now and then none of them crowns.
+  // Each patch at the edge has about one chance in three, so now and then none of them crowns.
   expect fires.count(
     fire => fire.burns.any((spot, burn) => spot.column == 10 and burn.flame == :running)
   ) >= 8

@@ -25,9 +25,16 @@ test "a fire on the ground scars the tree and clears the fuel, and one elsewhere
 }
 
 test "a crown fire kills the tree, and its record ends there" {
-  var forest = forest_of(Patch { grass: 100, wood: 100, young: 100, crowns: 90 })
-  var rng = random.new(1)
-  forest.burn_patch(tree, edit rng)
+  unburned = forest_of(Patch { grass: 100, wood: 100, young: 100, crowns: 90 })
+  var forest = copy unburned, rng = random.new(1)
+
+  // Even this ladder is only climbed about half of the time, so keep the first fire that climbs it.
+  for _ in 0..20 {
+    forest = copy unburned
+    forest.burn_patch(tree, edit rng)
+    if forest.fires[0].is_crowned(tree) { break }
+  }
+
   expect forest.fatal_fire == 0 and not forest.land.at(tree).has_crowns()
 
   for _ in 0..10 { forest.close_year(:wet, edit rng) }

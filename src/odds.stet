@@ -18,13 +18,13 @@ pub fn of_spread(
 ) -> Int {
   // Homes stand in cleared yards, so what matters is how hot the fire beside them is.
   base = if target.ground != :homes {
-    target.surface_fuel() + if is_crowning { 20 } else { 0 }
+    target.surface_fuel() + if is_crowning { 35 } else { 0 }
   } else if is_crowning {
     55
   } else if source.ground == :homes {
-    25
+    20
   } else {
-    source.surface_fuel() / 4
+    max(source.wood + source.young - 15, 0) / 9
   }
 
   slope = 100 - 25 * direction.down
@@ -48,24 +48,24 @@ fn wind_percent(direction: Direction, wind: Wind) -> Int {
 
 // The chance that a burning patch throws an ember that's still alight when it lands.
 pub fn of_ember(source: Patch, is_crowning: Bool, dryness: Dryness, wind: Wind) -> Int {
-  base = if is_crowning { 35 } else { source.wood / 8 }
+  base = if is_crowning { 35 } else { source.wood / 12 }
   base * dryness.percent * wind.strength.push / 10_000
 }
 
 // The chance that flames climb a patch's own ladder into its crowns.
 pub fn of_torching(patch: Patch, dryness: Dryness, wind: Wind) -> Int {
-  (patch.ladder() - 70) * severity(dryness, wind) / 200
+  (patch.ladder() - 75) * severity(dryness, wind) / 200
 }
 
 // The chance that a crown fire stays aloft as it enters a patch. It drops where the crowns are far
 // apart and there's little heat below them.
 pub fn of_crown_run(patch: Patch, dryness: Dryness, wind: Wind) -> Int {
-  max(patch.crowns + patch.ladder() / 2 - 55, 0) * severity(dryness, wind) / 100
+  max(patch.crowns + patch.ladder() / 2 - 72, 0) * severity(dryness, wind) / 25
 }
 
-// This is 0 when the fuel is damp and the air is still, and 180 at the worst.
+// This is next to nothing for dry fuel in still air, and 110 at the worst.
 fn severity(dryness: Dryness, wind: Wind) -> Int {
-  max(dryness.percent + wind.strength.push - 70, 0)
+  max(dryness.percent + wind.strength.push / 2 - 80, 0)
 }
 
 test "fire runs best uphill, downwind, and through dry, heavy fuel" {

@@ -1,3 +1,4 @@
+import ./game { Choice }
 import ./grid { Area }
 import ./work { Task }
 
@@ -35,4 +36,40 @@ test "an order replaces the same job's, and can be canceled by its number" {
   expect orders.give(job(:thin, "q14"), 9, edit game) is :not_needed(_)
   expect orders.cancel(each(0, 2, Int.min_value())) is none
   expect orders.cancel(1)?.interval == 9 and orders.list.is_empty()
+}
+
+// These hold the game's balance in place, over twenty mountains.
+data Losses { homes: Int = 0, crowns: Int = 0, early_crowns: Int = 0, old_trees: Int = 0 }
+
+fn losses(choice: Choice, burn_areas: [Text]) -> Losses {
+  var total = Losses {}
+  for seed in 0..20 {
+    var game = Game.new(seed), orders = Orders {}
+    for name in burn_areas { _ = orders.give(job(:burn, name), 10, edit game) }
+    for year in 2..=101 {
+      game.play_until(year, choice)
+      _ = orders.carry_out(edit game)
+    }
+
+    for fire in game.forest.fires {
+      total.homes += fire.homes_lost()
+      total.crowns += fire.crowned_count()
+      if fire.year <= 15 { total.early_crowns += fire.crowned_count() }
+    }
+
+    if not game.forest.is_tree_alive() { total.old_trees += 1 }
+  }
+
+  total
+}
+
+test "fighting everything works at first and then costs the forest, watching costs homes, and planned burns save both" {
+  set_time_limit(120s)
+  fighter = losses(:fight, [])
+  watcher = losses(:watch, [])
+  burner = losses(:fight, ["u6-x13", "r6-t10", "r11-t14", "o5-q9", "o10-q14", "k5-n9", "k10-n14"])
+  expect fighter.early_crowns * 50 < fighter.crowns
+  expect fighter.crowns > 4 * watcher.crowns and fighter.old_trees > 3 * watcher.old_trees
+  expect watcher.homes > fighter.homes
+  expect burner.homes * 5 < fighter.homes and burner.old_trees * 5 < fighter.old_trees
 }

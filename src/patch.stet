@@ -49,12 +49,15 @@ pub fn Patch.grown(self, climate: Climate, is_seeded: Bool) -> Patch {
 
   // Grass comes back in a few years, as far as the shade lets it.
   room_for_grass = 100 - @crowns / 2 - @young / 3
+
+  // An open stand settles at 55. Only a crowd of young trees, growing up, closes it further.
+  is_filling_in = @young >= 45 or (@crowns < 55 and (@has_crowns() or @young >= 10))
   Patch {
     ground: :soil,
     grass: min(@grass + 8 * climate.growth, room_for_grass),
-    wood: plus(@wood, (@crowns + @young + 20) / 60 + if climate == :drought { 1 } else { 0 }),
-    young: plus(@young, if is_seeded { climate.growth + 1 } else { 0 }),
-    crowns: plus(@crowns, if @young >= 50 or (@has_crowns() and @crowns < 55) { 1 } else { 0 }),
+    wood: plus(@wood, (@crowns + @young + 20) / 70 + if climate == :drought { 1 } else { 0 }),
+    young: plus(@young, if is_seeded { climate.growth } else { 0 }),
+    crowns: plus(@crowns, if is_filling_in { 1 } else { 0 }),
   }
 }
 
@@ -74,7 +77,7 @@ pub fn Patch.underburned(self) -> Patch {
   claim result.grass == 0 and result.wood <= @wood / 3 and result.young <= @young / 3
 
   if @ground == :homes { return Patch { ground: :ruins } }
-  scorched = @crowns * @ladder() / 1200
+  scorched = @crowns * max(@ladder() - 60, 0) / 500
   Patch { ground: @ground, wood: @wood / 3, young: @young / 4, crowns: @crowns - scorched }
 }
 
@@ -112,12 +115,12 @@ expect Patch { wood: 40, young: 60, crowns: 60 }.cover() == :crowded
 expect Patch { wood: 80, young: 80, crowns: 60 }.cover() == :choked
 expect Patch { young: 80, crowns: 19 }.cover() == :saplings
 
-test "open pines that never burn are crowded in 25 years, and choked in 45" {
+test "open pines that never burn are crowded in 35 years, and choked in 55" {
   var patch = Patch { grass: 60, wood: 10, crowns: 50 }
-  for year in 1..=45 {
+  for year in 1..=55 {
     patch = patch.grown(:ordinary, is_seeded: year % 3 != 0)
-    if year == 10 { expect patch.cover() == :open }
-    if year == 25 { expect patch.cover() == :crowded }
+    if year == 20 { expect patch.cover() == :open }
+    if year == 35 { expect patch.cover() == :crowded }
   }
 
   expect patch.cover() == :choked

@@ -1,6 +1,7 @@
 // The conversation: takes a line from the player, and returns the lines to print.
 import ./budget { Shortfall }
 import ./command { Command, Mistake }
+import ./ending
 import ./fire { Fire }
 import ./game { Choice, Event, Game }
 import ./grid { Spot }
@@ -28,7 +29,8 @@ pub fn Session.opening(self) -> List<Text> {
 }
 
 pub fn Session.reply(edit self, line: Str) -> List<Text> {
-  lines = @obey(command.parse(line)) catch failure {
+  was_warden = @game.phase is not :over(_)
+  var lines = @obey(command.parse(line)) catch failure {
     report.paragraph(match failure {
       Mistake(mistake) => mistake.advice
       NothingToDo(idle) => "{report.nothing_to_do(idle.task)}"
@@ -36,7 +38,14 @@ pub fn Session.reply(edit self, line: Str) -> List<Text> {
     })
   }
 
+  if was_warden and @game.phase is :over(_) { lines += @farewell() }
   if @has_quit { lines } else { lines + [@prompt()] }
+}
+
+fn Session.farewell(self) -> List<Text> {
+  var lines: List<Text> = ["", "=".repeat(78)]
+  lines += story.tree_record(@game.forest)
+  lines + [""] + ending.reckoning(@game)
 }
 
 fn Session.prompt(self) -> Text {
@@ -102,7 +111,7 @@ fn Session.obey(edit self, command: Command) -> List<Text> {
     }
     :quit => {
       @has_quit = true
-      []
+      if @game.phase is :over(_) { [] } else { @farewell() }
     }
   }
 }

@@ -49,11 +49,11 @@ test "crews are paid from the budget, and stay on from year to year" {
 
 test "a standing order is carried out in the springs that are skipped" {
   var session = Session.new(7)
-  expect session.say("thin q14-s14 every 6").starts_with("Thinned 3 patches at Q14-S14.")
-  expect session.say("orders").starts_with("1. thin Q14-S14 every 6: next in 1917")
-  expect session.say("next 8 fight").count("Thinned") == 1
+  expect session.say("thin q14-s14 every 12").starts_with("Thinned 3 patches at Q14-S14.")
+  expect session.say("orders").starts_with("1. thin Q14-S14 every 12: next in 1923")
+  expect session.say("next 13 fight").count("Thinned") == 1
   expect session.say("cancel 1").starts_with("Canceled the order to thin Q14-S14.")
-  expect session.say("next 8 fight").count("Thinned") == 0
+  expect session.say("next 13 fight").count("Thinned") == 0
 }
 
 test "the log lists past fires, and each can be mapped again" {
@@ -63,4 +63,18 @@ test "the log lists past fires, and each can be mapped again" {
   expect session.say("log").starts_with("1911: Fire 1, at F8, watched:")
   expect session.say("fire 1").contains("[.]")
   expect session.say(each("fire 0", "fire -9223372036854775808")).starts_with("There's no fire")
+}
+
+test "the reckoning is told once, at the end or on quitting" {
+  var early = Session.new(7)
+  expect early.say("quit").contains("You hand in your badge in 1911.") and early.has_quit
+
+  var session = Session.new(7), text = ""
+  while session.game.phase is not :over(_) {
+    text += session.say(if session.game.phase == :spring { "next 100 fight" } else { "fight" })
+  }
+
+  expect text.count("The century is over.") == 1 and text.contains("The old tree at")
+  expect session.say(each("next", "burn a4", "crews 1")).starts_with("You're no longer the warden.")
+  expect session.say("quit") == ""
 }
