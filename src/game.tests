@@ -54,7 +54,7 @@ test "thinning turns young trees into slash, only where it's ordered" {
   var game = Game.new(7)
   before = game.forest.land
   expect game.do_job(Job { task: :thin, area: area("q14-s14") }) == :thinned(area("q14-s14"), 3)
-  expect game.budget.left() == 55
+  expect game.budget.left() == 58
   for spot in grid.spots {
     (was, now) = (before.at(spot), game.forest.land.at(spot))
     expect if area("q14-s14").has(spot) {
@@ -65,7 +65,7 @@ test "thinning turns young trees into slash, only where it's ordered" {
   }
 
   expect game.do_job(Job { task: :thin, area: area("q14-s14") }) fails NothingToDo { .. }
-  expect game.do_job(Job { task: :burn, area: area("a1-x14") }) fails Shortfall { left: 55, .. }
+  expect game.do_job(Job { task: :burn, area: area("a1-x14") }) fails Shortfall { left: 58, .. }
 }
 
 test "a planned burn around the village lights no home" (seed: Int) {

@@ -1,6 +1,6 @@
 In spring
-  thin U7-V12       fell the young trees between two corners, at $5k a patch;
-                    the slash stays on the ground
+  thin U7-V12       fell the young trees between two corners, at $4k a patch;
+                    it's the cure for choked pines, but leaves slash to burn
   burn U7-V12       light a planned burn, at $6k and $3k a patch; it can climb
                     into crowded pines, or escape, most of all in a drought
   burn U7-V12 every 8

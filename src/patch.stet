@@ -74,11 +74,16 @@ pub fn Patch.thinned(self) -> Patch {
 // What a fire on the ground leaves. It clears the lower layers, and heavy fuel scorches some
 // crowns.
 pub fn Patch.underburned(self) -> Patch {
-  claim result.grass == 0 and result.wood <= @wood / 3 and result.young <= @young / 3
+  claim result.grass == 0
+    and result.wood <= @wood / 3
+    and result.young <= max(@young / 4, @young - 40)
 
   if @ground == :homes { return Patch { ground: :ruins } }
+
+  // In an old thicket many trees have outgrown a ground fire, and only a saw will shift them.
+  survivors = max(@young / 4, @young - 40)
   scorched = @crowns * max(@ladder() - 60, 0) / 500
-  Patch { ground: @ground, wood: @wood / 3, young: @young / 4, crowns: @crowns - scorched }
+  Patch { ground: @ground, wood: @wood / 3, young: survivors, crowns: @crowns - scorched }
 }
 
 // What a crown fire leaves, which is dead trunks.
@@ -124,4 +129,15 @@ test "open pines that never burn are crowded in 35 years, and choked in 55" {
   }
 
   expect patch.cover() == :choked
+}
+
+test "a choked stand needs thinning as well as a burn to stay open" {
+  choked = Patch { grass: 35, wood: 90, young: 90, crowns: 75 }
+  var burned = choked.underburned(), thinned = choked.thinned().underburned()
+  for year in 1..=10 {
+    burned = burned.grown(:ordinary, is_seeded: year % 3 != 0)
+    thinned = thinned.grown(:ordinary, is_seeded: year % 3 != 0)
+  }
+
+  expect burned.cover() == :crowded and thinned.cover() == :open
 }

@@ -81,7 +81,7 @@ fn summer_weather(climate: Climate, edit rng: Rng) -> Weather {
   Weather { dryness, winds }
 }
 
-// A planned burn waits for a quiet day, but can't count on the days after it.
+// A planned burn waits for a breeze away from the village, but can't count on the days after it.
 pub fn Weather.for_planned_burn(climate: Climate, edit rng: Rng) -> Weather {
   dryness: Dryness = match climate {
     :wet => :damp
@@ -89,7 +89,7 @@ pub fn Weather.for_planned_burn(climate: Climate, edit rng: Rng) -> Weather {
     :drought => :parched
   }
 
-  quiet = Wind { toward: :east, strength: :calm }
+  quiet = Wind { toward: :west, strength: :breeze }
   later = any_wind(edit rng)
   Weather { dryness, winds: [quiet, later, later, later, later] }
 }

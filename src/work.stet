@@ -5,7 +5,7 @@ import ./patch { Patch }
 
 // Prices are in thousands of dollars. A burn's setup pays for its line and the people who hold it.
 pub table Task | setup: u8 | price_per_patch: u8 {
-  thin         | 0         | 5
+  thin         | 0         | 4
   burn         | 6         | 3
 }
 
@@ -37,6 +37,6 @@ test "only the patches that need the work are paid for" {
   land.set(Spot { column: 0, row: 0 }, Patch { ground: :homes })
   land.set(Spot { column: 1, row: 0 }, Patch { grass: 60, young: 40, crowns: 50 })
   area = Area.between(Spot { column: 0, row: 0 }, Spot { column: 1, row: 1 })
-  expect Job { task: :thin, area }.cost(land) == 5
+  expect Job { task: :thin, area }.cost(land) == 4
   expect Job { task: :burn, area }.cost(land) == 6 + 3 * 3
 }
