@@ -16,7 +16,7 @@ test "putting out every fire leaves more fuel than watching them" {
 }
 
 test "a game ends after its hundredth year, or when the last home burns" {
-  game = played(each(0..5), century + 1, each(Choice.all))
+  game = played(each(0..9), century + 1, each(Choice.all))
   match game.phase {
     :over(:served) => expect game.forest.year == 100 and game.forest.land.homes() > 0
     :over(:village_lost) => expect game.forest.land.homes() == 0

@@ -9,7 +9,7 @@ pub data Order { job: Job, interval: Years, due: Int }
 pub type Outcome =
   | done(Event)
   | not_needed(Job)
-  | waits_for_money(Job, cost: Int)
+  | waits_for_money(Job, Shortfall)
   | waits_for_rain(Job)
 
 pub type Orders { pub readonly list: List<Order> = [] }
@@ -47,7 +47,7 @@ fn Order.attempt(edit self, edit game: Game) -> Outcome {
   if @job.task == :burn and game.season.climate == :drought { return :waits_for_rain(@job) }
   outcome = Outcome.done(game.do_job(@job)) catch failure {
     match failure {
-      Shortfall(short) => return :waits_for_money(@job, short.cost)
+      Shortfall(short) => return :waits_for_money(@job, short)
       NothingToDo(_) => Outcome.not_needed(@job)
     }
   }

@@ -24,7 +24,8 @@ test "a standing burn comes around on time, or as soon as the drought is over" {
 test "an order that the budget can't meet waits, and goes first the next year" {
   var game = Game.new(7), orders = Orders {}
   expect orders.give(job(:burn, "a4-d7"), 1, edit game) is :done(_)
-  expect orders.give(job(:burn, "m8-p11"), 9, edit game) is :waits_for_money(_, 54)
+  expect orders.give(job(:burn, "m8-p11"), 9, edit game)
+    is :waits_for_money(_, Shortfall { cost: 54, .. })
   game.play_until(2, :fight)
   expect orders.carry_out(edit game) is [:done(_), _]
   expect orders.list[1].due == 11

@@ -9,7 +9,7 @@ import ./grid { Spot }
 import ./orders { Orders }
 import ./patch { Cover }
 import ./weather { Wind }
-import ./work { Task }
+import ./work { Job, Task }
 
 const first_calendar_year = 1911
 
@@ -24,8 +24,10 @@ pub fn welcome(seed: Int) -> List<Text> {
     "You are the new warden of a dry mountain forest, with a village at its edge and one pine "
       + "that is older than anyone can say. The village wants every fire put out. But whatever "
       + "doesn't burn this year is still there the next, with a little more on top."
+  advice = "Each spring, spend the budget (try burn U7-V12), and say next. Each summer, fight or "
+    + "watch what the lightning starts. Say help for all the commands."
   title: List<Text> = ["A CENTURY OF LIGHTNING (seed {seed})", ""]
-  title + paragraph(story) + ["", "Say help at any time for the commands.", ""]
+  title + paragraph(story) + [""] + paragraph(advice) + [""]
 }
 
 pub fn year_heading(game: Game) -> Text {
@@ -42,6 +44,10 @@ pub fn crews(count: Int) -> Text { count.with_noun("crew", "crews") }
 
 pub fn shortfall(short: Shortfall) -> Text {
   "That costs {money(short.cost)}, and you have {money(short.left)} left this year."
+}
+
+pub fn order_shortfall(job: Job, short: Shortfall) -> Text {
+  "The order to {job.name()} waits: it costs {money(short.cost)}, and you have {money(short.left)}."
 }
 
 pub table nothing_to_do(task: Task) -> Str {

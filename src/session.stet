@@ -49,9 +49,11 @@ fn Session.farewell(self) -> List<Text> {
 }
 
 fn Session.prompt(self) -> Text {
+  left = report.money(@game.budget.left())
+  crews = report.crews(@game.budget.crews)
   match @game.phase {
-    :spring | :summer => "> {report.money(@game.budget.left())} to spend, and {report.crews(@game.budget.crews)} paid. Thin, burn, crews or next?"
-    :deciding(_) => "> You have {report.crews(@game.budget.crews)}. Fight or watch?"
+    :spring | :summer => "> {left} to spend, and {crews} paid. Thin, burn, crews or next?"
+    :deciding(_) => "> You have {crews}. Fight or watch?"
     :over(_) => "> Your time is over. Look around, or quit."
   }
 }
@@ -67,7 +69,7 @@ fn Session.obey(edit self, command: Command) -> List<Text> {
     }
     :layer_map(layer) => maps.layer_map(@game.forest, layer)
     :history_map => maps.history_map(@game.forest)
-    :look(spot) => views.look(@game.forest, spot)
+    :look(spot) => @before_the_fire(spot) + views.look(@game.forest, spot)
     :tree => story.tree_record(@game.forest)
     :log => report.fire_log(@game.forest)
     :fire(number) => {
@@ -163,7 +165,7 @@ fn Session.tell_of_order(edit self, outcome: Outcome) -> List<Text> {
   match outcome {
     :done(event) => @tell(event)
     :not_needed(job) => ["There's no need to {job.name()} this time."]
-    :waits_for_money(job, cost) => ["The order to {job.name()} waits for {report.money(cost)}."]
+    :waits_for_money(job, short) => [report.order_shortfall(job, short)]
     :waits_for_rain(job) => ["The order to {job.name()} waits for the drought to end."]
   }
 }
@@ -184,9 +186,18 @@ fn Session.tell_of_fire(edit self, index: Size) -> List<Text> {
   forest = @game.forest
   fire = forest.fires[index]
 
+  var summary = report.paragraph(report.fire_summary(forest, index))
+
   // The warden would want to think again after a loss.
-  if fire.homes_lost() > 0 or forest.fatal_fire == index { @stop_skipping() }
-  summary = report.paragraph(report.fire_summary(forest, index))
+  if fire.homes_lost() > 0 or forest.fatal_fire == index {
+    was_skipping = @standing is not none or @resume_year > forest.year + 1
+    if was_skipping and @game.phase is not :over(_) {
+      summary.push("After that, you take things a year at a time again.")
+    }
+
+    @stop_skipping()
+  }
+
   is_worth_a_map = if fire.kind == :planned {
     report.has_escaped(fire)
   } else {
@@ -195,6 +206,15 @@ fn Session.tell_of_fire(edit self, index: Size) -> List<Text> {
 
   if @standing is not none or not is_worth_a_map { return summary }
   @past_map(index) + summary
+}
+
+// The land only takes a fire's marks once it's out.
+fn Session.before_the_fire(self, spot: Spot) -> List<Text> {
+  if @game.phase is :deciding(fire) and fire.burns.has(spot) {
+    ["The fire has reached it. This is how it stood before."]
+  } else {
+    []
+  }
 }
 
 fn Session.past_map(self, index: Size) -> List<Text> {

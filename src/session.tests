@@ -78,3 +78,16 @@ test "the reckoning is told once, at the end or on quitting" {
   expect session.say(each("next", "burn a4", "crews 1")).starts_with("You're no longer the warden.")
   expect session.say("quit") == ""
 }
+
+test "a loss ends a run of years, and the standing answer with it" {
+  var session = Session.new(6)
+  text = session.say("next 100 watch")
+  expect text.count("BURNED.") == 1 and text.contains("you take things a year at a time again.")
+  expect session.game.phase is not :over(_) and session.standing is none
+}
+
+test "looking at a patch in the fire says that the picture is from before it" {
+  var session = at_first_strike(7)
+  expect session.say("look f8").starts_with("The fire has reached it.")
+  expect session.say("look a4").starts_with("A4: ")
+}
