@@ -41,6 +41,16 @@ pub type Fire {
   // Fire reaches the treetops only from enough fuel below, or from the burning crowns next door.
   claim every spot, burn in @burns { explains_flame(self, burn, spot) }
 
+  // The map can be trusted: pines that it shows as open never torch.
+  claim every spot, burn in @burns {
+    if burn.flame == :torching { @land.at(spot).cover() is :crowded | :choked }
+  }
+
+  // A planned burn never puts a match to a home.
+  claim every spot, burn in @burns {
+    if @kind == :planned and burn.cause == :lit { @land.at(spot).ground != :homes }
+  }
+
 // The claims' terms are written from the rules, and share nothing with the code that they check.
 spec fn can_burn(land: Land, spot: Spot) -> Bool {
   patch = land.rows[spot.row][spot.column]
@@ -177,6 +187,7 @@ fn Fire.send_ember(edit self, source: Spot, wind: Wind, edit rng: Rng) {
 
 fn Fire.ignite(edit self, spot: Spot, cause: Cause, wind: Wind, edit rng: Rng) {
   proved require explains(self, cause, spot, @day)
+  proved require if @kind == :planned and cause == :lit { @land.at(spot).ground != :homes }
 
   if @burns.has(spot) or not @land.at(spot).has_fuel() { return }
   @burns[spot] = Burn { day: @day, cause, flame: @flame_at(spot, cause, wind, edit rng) }

@@ -97,6 +97,7 @@ pub fn Game.advance(edit self) -> Event {
 
   // Lightning that finds fuel always waits for the warden's choice, and burns nothing before it.
   claim @forest.fires == old @forest.fires
+  claim if result is :fizzled(spot) { not (old @forest).land.at(spot).has_fuel() }
   claim (result == :struck) == (@phase is :deciding(_))
   claim if old @strikes_seen < (old @season).strikes.size {
     @strikes_seen == old @strikes_seen + 1 and (result is :struck | :fizzled(_))

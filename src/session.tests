@@ -1,3 +1,6 @@
+import ./grid { Area }
+import ./work { Task }
+
 fn Session.say(edit self, line: Str) -> Text { @reply(line).join("\n") }
 
 // A session that's waiting for its first choice.
@@ -90,4 +93,63 @@ test "looking at a patch in the fire says that the picture is from before it" {
   var session = at_first_strike(7)
   expect session.say("look f8").starts_with("The fire has reached it.")
   expect session.say("look a4").starts_with("A4: ")
+}
+
+// Anything that a player might type, with areas small enough to be paid for.
+type Typed =
+  | job(Task, corner: Spot, across: Few, down: Few, interval: Few)
+  | crews(Few)
+  | next(Few, Choice?)
+  | answer(Choice)
+  | look(Spot)
+  | fire(Few)
+  | cancel(Few)
+  | word(Word)
+  | noise(Text)
+
+type Few = u8 where it <= 6
+
+table Word | text: Str {
+  map      | "map"
+  wood     | "map wood"
+  fires    | "map fires"
+  tree     | "tree"
+  log      | "log"
+  orders   | "orders"
+  stop     | "stop"
+  help     | "help"
+}
+
+fn Typed.line(self) -> Text {
+  match self {
+    :job(task, corner, across, down, interval) => {
+      east = corner.moved(:east, across) else corner
+      area = Area.between(corner, east.moved(:south, down) else east)
+      "{task.name} {area.name()}" + if interval > 0 { " every {interval}" } else { "" }
+    }
+    :crews(count) => "crews {count}"
+    :next(years, choice) => "next {3 * years} {choice?.name else ""}"
+    :answer(choice) => "{choice.name}"
+    :look(spot) => "look {spot.name()}"
+    :fire(number) => "fire {number}"
+    :cancel(number) => "cancel {number}"
+    :word(word) => "{word.text}"
+    :noise(text) => text
+  }
+}
+
+test "whatever is typed, the reply fits the screen and ends with a prompt" (
+  seed: Int,
+  script: List<Typed>,
+) {
+  set_time_limit(120s)
+  var session = Session.new(seed)
+  expect session.opening().all(line => line.size <= 80)
+  for typed in script {
+    lines = session.reply(typed.line())
+    if session.has_quit { return }
+    expect lines.last()?.starts_with("> ") == true
+    expect lines.all(line => line.size <= 80 and line.is_ascii() and not line.has('\n'))
+    expect session.game.budget.left() >= 0
+  }
 }

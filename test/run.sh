@@ -1,6 +1,41 @@
 #!/bin/sh
-# Runs the built program, $PROGRAM, in an empty folder.
+# Plays the built program, $PROGRAM, in an empty folder.
 set -eu
 
-"$PROGRAM" --seed 7 < /dev/null > out
-grep -q 'open pines' out
+expect_text() {
+  grep -qF -- "$2" "$1" || { echo "expected '$2' in $1, which ends: $(tail "$1")"; exit 1; }
+}
+
+# A loss stops a run of years, so this starts one again and again, until the game is over.
+to_the_end() {
+  for _ in $(seq 100); do printf 'next 100 %s\n%s\n' "$1" "$1"; done
+}
+
+# A whole century, twice over, comes out the same.
+{ echo 'burn U7-V12 every 8'; to_the_end fight; } > moves
+"$PROGRAM" --seed 7 < moves > first
+"$PROGRAM" --seed 7 < moves > second
+cmp first second
+expect_text first 'year 100 of 100'
+expect_text first 'The century is over.'
+
+# The busiest century: a yearly order to thin and to burn each patch.
+for column in A B C D E F G H I J K L M N O P Q R S T U V W X; do
+  for row in $(seq 14); do printf 'burn %s every 1\nthin %s every 1\n' "$column$row" "$column$row"; done
+done > moves
+{ to_the_end fight; echo log; echo map fires; } >> moves
+"$PROGRAM" --seed 7 < moves > out
+expect_text out 'The century is over.'
+
+# A line of 10 MB, and one that isn't text, are just lines that it doesn't follow.
+{ head -c 10000000 /dev/zero | tr '\0' x; printf '\n\377\376\nquit\n'; } | "$PROGRAM" > out
+[ "$(grep -c "I don't follow that" out)" = 2 ]
+
+# The prompt comes out before the game waits, even through a pipe.
+mkfifo keys
+"$PROGRAM" < keys > out &
+exec 3> keys
+for _ in $(seq 100); do grep -q '^> ' out && break; sleep 0.1; done
+expect_text out 'Thin, burn, crews or next?'
+exec 3>&-
+wait $!
