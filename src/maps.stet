@@ -89,13 +89,16 @@ pub fn history_map(forest: Forest) -> List<Text> {
 pub fn fire_map(fire: Fire, old_tree: Spot?) -> List<Text> {
   key: List<Text> = [
     "[ ] where it began",
-    "* burning now",
+    "* burning on the ground",
+    "! burning in the crowns",
     ". burned on the ground",
     "# burned in the crowns",
-    "",
   ]
   draw(key + cover_key(), fire.origin.first, spot => {
-    if fire.is_burning(spot) { return '*' }
+    if fire.is_burning(spot) {
+      return if fire.is_crowned(spot) { '!' } else { '*' }
+    }
+
     if fire.is_crowned(spot) { return '#' }
     if spot == old_tree { return '@' }
     patch = fire.land.at(spot)

@@ -26,14 +26,15 @@ test "a fire's map shows just what it burned, and how" (seed: Int) {
   start = Spot { column: 5, row: 7 }
   var rng = random.new(seed)
   var fire = Fire.light(1, :lightning, land, weather, Area.between(start, start), edit rng)
-  expect fire_map(fire, none)[8].starts_with("  8 A A A A A[*]A A")
+  flame = if fire.burns[start].flame == :surface { '*' } else { '!' }
+  expect fire_map(fire, none)[8].starts_with("  8 A A A A A[{flame}]A A")
 
   for _ in 0..4 { fire.advance(edit rng) }
   lines = fire_map(fire, none)
   for spot in grid.spots {
     expect symbol(lines, spot) == match fire.burns.get(spot) {
       none => 'A'
-      some(burn) if burn.day == 4 => '*'
+      some(burn) if burn.day == 4 => if burn.flame == :surface { '*' } else { '!' }
       some(burn) => if burn.flame == :surface { '.' } else { '#' }
     }
   }
