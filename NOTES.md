@@ -12,3 +12,24 @@
 4. A fire that I put out leaves its fuel behind: what it didn't reach keeps all that it had.
 5. I never spend more than the year's budget, and an order that's refused costs me nothing.
 6. Every lightning fire is mine to fight or watch, unless I've said beforehand what to do.
+
+## Other rules
+- A tenure ends after 100 years, when the last home burns, or on `quit`. The end of input just exits.
+- The grant is $50k to $150k. A fire that's fought and held to 15 patches raises it, smoke and
+  burned homes lower it, and it drifts back toward $100k. Unspent money doesn't carry over.
+- A warden always has at least one crew. Crews stay on from year to year, are paid first, and are let
+  go if the grant can't cover them. Fighting a fire costs nothing more.
+- Crews arrive after a fire's first day, and work nearest the village first. Once they're sent, they
+  stay until it's out.
+- The lookout offers the choice again, once each, when a watched fire comes within 3 patches of the
+  village, reaches the crowns or meets a gale.
+- Lightning never strikes the village. A strike on a patch with no fuel needs no choice.
+- The rain's date is known, but only today's wind is. Droughts grow more common over the century.
+- A job pays only for the patches that it would change. A planned burn brings its own two crews.
+- A standing order that's short of money waits, and the longest overdue goes first. A standing burn
+  waits out a drought, but one that's ordered just once may go ahead.
+- A run of years (`next 10`) and its standing answer end early if homes burn or the old tree dies.
+- A village patch is five homes, and one patch is rebuilt every fifth year.
+- A planned burn scars the old tree like any other fire, and the fire that kills it leaves its last scar.
+- The best verdict needs at most 10 homes burned, at most 100 patches lost to crown fire, 200 open
+  ones left, and the old tree alive.
