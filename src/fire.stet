@@ -124,7 +124,11 @@ pub fn Fire.is_burning(self, spot: Spot) -> Bool {
     and not @doused.has(spot)
 }
 
-pub fn Fire.front(self) -> List<Spot> { @burns.keys().filter(spot => @is_burning(spot)) }
+pub fn Fire.front(self) -> List<Spot> {
+  claim every spot in result { burned_on(self, spot, @day) }
+
+  @burns.keys().filter(spot => @is_burning(spot))
+}
 
 pub fn Fire.is_out(self) -> Bool { @front().is_empty() }
 
@@ -153,7 +157,14 @@ pub fn Fire.advance(edit self, edit rng: Rng) {
   sources = @front()
   @day += 1
   for source in sources {
-    for direction in Direction.all { @send_flames(source, direction, wind, edit rng) }
+    invariant every spot in sources { burned_on(self, spot, @day - 1) }
+
+    for direction in Direction.all {
+      invariant every spot in sources { burned_on(self, spot, @day - 1) }
+
+      @send_flames(source, direction, wind, edit rng)
+    }
+
     @send_ember(source, wind, edit rng)
   }
 }
