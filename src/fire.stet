@@ -159,11 +159,7 @@ pub fn Fire.advance(edit self, edit rng: Rng) {
   for source in sources {
     invariant every spot in sources { burned_on(self, spot, @day - 1) }
 
-    for direction in Direction.all {
-      invariant every spot in sources { burned_on(self, spot, @day - 1) }
-
-      @send_flames(source, direction, wind, edit rng)
-    }
+    for direction in Direction.all { @send_flames(source, direction, wind, edit rng) }
 
     @send_ember(source, wind, edit rng)
   }
