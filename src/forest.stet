@@ -92,11 +92,27 @@ fn aftermath(fire: Fire) -> Land {
 }
 
 pub fn Forest.thin(edit self, spots: [Spot]) {
+  // No patch is skipped, and no other is touched.
+  claim every spot in spots { is_thinned(@land.at(spot)) }
+  claim every spot: Spot { spots.has(spot) or @land.at(spot) == (old @land).at(spot) }
+  claim identical(self, Forest { ..old self, land: @land })
+
   for spot in spots { @land.set(spot, @land.at(spot).thinned()) }
+}
+
+// No young trees are left, and the fuel is short of what fire.stet's claims need for it to torch.
+pub spec fn is_thinned(patch: Patch) -> Bool {
+  patch.young == 0 and patch.crowns <= 50 and patch.grass + 2 * patch.wood < 320
 }
 
 // Ends the year with its growth. The century's last year has no next one.
 pub fn Forest.close_year(edit self, climate: Climate, edit rng: Rng) {
+  // All but the village's ruins, which may be rebuilt, get a year's growth.
+  claim every spot: Spot {
+    (old @land).at(spot).ground == :ruins
+      or land.has_grown((old @land).at(spot), @land.at(spot), climate)
+  }
+
   if @is_tree_alive() { @rings.push(ring(climate, @land.at(@old_tree))) }
   @land.grow(climate, edit rng)
   if @year % years_to_rebuild == 0 { @land.rebuild_one_patch() }

@@ -68,6 +68,18 @@ pub fn Game.do_job(edit self, job: Job) -> Event {
 
   claim @budget.grant == (old @budget).grant
 
+  // Thinning does every patch of its area that needs it, the old tree's too, and touches no other.
+  claim if succeeds and job.task == :thin {
+    every spot: Spot {
+      was = (old @forest).land.at(spot)
+      if job.area.has(spot) and was.ground == :soil and (was.young >= 10 or was.crowns > 60) {
+        forest.is_thinned(@forest.land.at(spot))
+      } else {
+        @forest.land.at(spot) == was
+      }
+    }
+  }
+
   spots = job.spots(@forest.land)
   if spots.is_empty() { fail NothingToDo { task: job.task } }
   @budget.pay(job.cost(@forest.land))
@@ -101,6 +113,27 @@ pub fn Game.advance(edit self) -> Event {
   claim (result == :struck) == (@phase is :deciding(_))
   claim if old @strikes_seen < (old @season).strikes.size {
     @strikes_seen == old @strikes_seen + 1 and (result is :struck | :fizzled(_))
+  }
+
+  // Time alone never takes wood, young trees or crowns from the forest.
+  claim every spot: Spot {
+    (was, now) = ((old @forest).land.at(spot), @forest.land.at(spot))
+    if was.ground == :soil {
+      now.ground == :soil
+        and now.wood >= was.wood
+        and now.young >= was.young
+        and now.crowns >= was.crowns
+    }
+  }
+
+  // Each year's end adds to the fallen wood under the pines, until that layer is full.
+  claim if result is :new_year | :ended {
+    every spot: Spot {
+      (was, now) = ((old @forest).land.at(spot), @forest.land.at(spot))
+      if was.ground == :soil and was.crowns + was.young >= 50 {
+        now.wood > was.wood or now.wood == 100
+      }
+    }
   }
 
   strike = @season.strikes.get(@strikes_seen) else return @close_year()

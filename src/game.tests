@@ -1,4 +1,5 @@
 import ./budget { Shortfall }
+import ./patch { Patch }
 
 fn played(seed: Int, year: Int, choice: Choice) -> Game {
   var game = Game.new(seed)
@@ -66,6 +67,14 @@ test "thinning turns young trees into slash, only where it's ordered" {
 
   expect game.do_job(Job { task: :thin, area: area("q14-s14") }) fails NothingToDo { .. }
   expect game.do_job(Job { task: :burn, area: area("a1-x14") }) fails Shortfall { left: 58, .. }
+}
+
+test "the old tree's patch is thinned like any other, for the same price" {
+  var game = Game.new(each(0..3))
+  tree = Area.between(game.forest.old_tree, game.forest.old_tree)
+  expect game.do_job(Job { task: :thin, area: tree }) == :thinned(tree, 1)
+  expect game.forest.land.at(game.forest.old_tree) == Patch { grass: 60, wood: 28, crowns: 50 }
+  expect game.budget.spent == 4
 }
 
 test "a planned burn around the village lights no home" (seed: Int) {

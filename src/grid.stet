@@ -22,6 +22,20 @@ pub table Direction | across: Int | down: Int {
 pub const spots: List<Spot> =
   List.filled_by(width * height, i => Spot { column: i % width, row: i / width })
 
+pub spec fn position(spot: Spot) -> Int { spot.row * width + spot.column }
+
+pub proof fn spots_are_in_reading_order() {
+  claim spots.size == width * height
+  claim every at, spot in spots { position(spot) == at }
+}
+
+pub proof fn is_listed(spot: Spot) {
+  claim spots.has(spot)
+
+  spots_are_in_reading_order()
+  prove spots[position(spot)] == spot
+}
+
 // The village is on the east edge, downwind of the forest on most days.
 pub const village: List<Spot> = spots.filter(spot => spot.column >= 22 and 7 <= spot.row <= 10)
 
@@ -87,7 +101,15 @@ pub fn Area.has(self, spot: Spot) -> Bool {
   @first.column <= spot.column <= @last.column and @first.row <= spot.row <= @last.row
 }
 
-pub fn Area.spots(self) -> List<Spot> { spots.filter(spot => @has(spot)) }
+pub fn Area.spots(self) -> List<Spot> {
+  claim every spot: Spot {
+    result.has(spot)
+      == (@first.column <= spot.column <= @last.column and @first.row <= spot.row <= @last.row)
+  }
+
+  prove every spot: Spot { spots.has(spot) } by { is_listed(spot) }
+  spots.filter(spot => @has(spot))
+}
 
 expect spots.first()?.name() == "A1" and spots.last()?.name() == "X14"
 expect Spot { column: 0, row: 0 }.neighbors().map(spot => spot.name()) == ["B1", "B2", "A2"]

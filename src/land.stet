@@ -20,11 +20,27 @@ pub fn Land.homes(self) -> Int { homes_per_patch * @count(patch => patch.ground 
 
 // A year's growth. Pine seed doesn't travel far, so the middle of a large burn stays bare for long.
 pub fn Land.grow(edit self, climate: Climate, edit rng: Rng) {
-  for spot in grid.spots {
+  // Every patch grows, by just one year.
+  claim every spot: Spot { has_grown((old self).at(spot), @at(spot), climate) }
+
+  proof grid.spots_are_in_reading_order()
+  for at, spot in grid.spots {
+    invariant every each: Spot {
+      if grid.position(each) < at {
+        has_grown((old self).at(each), @at(each), climate)
+      } else {
+        @at(each) == (old self).at(each)
+      }
+    }
+
     has_seed_trees = @at(spot).has_crowns() or spot.neighbors().any(near => @at(near).has_crowns())
     is_seeded = rng.below(100) < if has_seed_trees { 70 } else { 10 }
     @set(spot, @at(spot).grown(climate, is_seeded))
   }
+}
+
+pub spec fn has_grown(was: Patch, now: Patch, climate: Climate) -> Bool {
+  now == was.grown(climate, is_seeded: true) or now == was.grown(climate, is_seeded: false)
 }
 
 pub fn Land.rebuild_one_patch(edit self) {

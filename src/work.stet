@@ -25,6 +25,10 @@ fn Task.applies_to(self, patch: Patch) -> Bool {
 
 // The patches that the job would change, which are the only ones that are paid for.
 pub fn Job.spots(self, land: Land) -> List<Spot> {
+  claim every spot: Spot {
+    result.has(spot) == (@area.has(spot) and @task.applies_to(land.at(spot)))
+  }
+
   @area.spots().filter(spot => @task.applies_to(land.at(spot)))
 }
 
