@@ -24,6 +24,7 @@
 - The lookout offers the choice again, once each, when a watched fire comes within 3 patches of the
   village, reaches the crowns or meets a gale.
 - Lightning never strikes the village. A strike on a patch with no fuel needs no choice.
+- An ember flies 2 patches in a breeze, up to 3 in a strong wind and up to 4 in a gale.
 - The rain's date is known, but only today's wind is. Droughts grow more common over the century.
 - A job pays only for the patches that it would change. A planned burn brings its own two crews.
 - A standing order that's short of money waits, and the longest overdue goes first. A standing burn

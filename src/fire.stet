@@ -35,7 +35,7 @@ pub type Fire {
   claim every spot, _ in @burns { can_burn(@land, spot) }
 
   // Each patch was lit at the start, or caught from one that was burning the day before: by flames
-  // if that's next to it, or by an ember if the wind was blowing its way.
+  // if that's next to it, or by an ember if the wind was blowing its way, and hard enough.
   claim every spot, burn in @burns { explains(self, burn.cause, spot, burn.day) }
 
   // Fire reaches the treetops only from enough fuel below, or from the burning crowns next door.
@@ -45,6 +45,9 @@ pub type Fire {
   claim every spot, burn in @burns {
     if burn.flame == :torching { @land.at(spot).cover() is :crowded | :choked }
   }
+
+  // Crews put out only what's burning on the ground.
+  claim every spot in @doused { @burns.get(spot) is some(burn) and burn.flame == :surface }
 
   // A planned burn never puts a match to a home.
   claim every spot, burn in @burns {
@@ -90,9 +93,19 @@ spec fn is_beside(a: Spot, b: Spot) -> Bool {
 }
 
 spec fn is_downwind(from: Spot, to: Spot, wind: Wind) -> Bool {
-  wind.strength != :calm and any steps in 1..=4 {
-    to.column == from.column + steps * wind.toward.across
+  any steps in 2..=4 {
+    steps <= longest_flight(wind.strength)
+      and to.column == from.column + steps * wind.toward.across
       and to.row == from.row + steps * wind.toward.down
+  }
+}
+
+spec fn longest_flight(strength: weather.Strength) -> Int {
+  match strength {
+    :calm => 0
+    :breeze => 2
+    :strong => 3
+    :gale => 4
   }
 }
 
@@ -147,6 +160,7 @@ pub fn Fire.send_crews(edit self) { @fought_from = @fought_from else @day }
 // Puts out a patch that's burning.
 pub fn Fire.douse(edit self, spot: Spot) {
   require @is_burning(spot)
+  proved require not @is_crowned(spot)
 
   @doused.add(spot)
 }

@@ -44,6 +44,42 @@ test "a gale carries embers over the creek, but only downwind" {
     .all((spot, _) => spot.column > 8)
 }
 
+// Each step from a patch to one that its embers lit, as (columns east, rows south).
+fn ember_flights(toward: Direction, strength: Strength) -> List<(Int, Int)> {
+  weather = Weather { dryness: :tinder, winds: List.filled(6, Wind { toward, strength }) }
+  var flights = Set<(Int, Int)>()
+  for seed in 0..20 {
+    fire = burn_out(Land.filled(choked_pines), weather, Spot { column: 12, row: 7 }, seed)
+    for spot, burn in fire.burns {
+      if burn.cause is :ember(from) {
+        flights.add((spot.column - from.column, spot.row - from.row))
+      }
+    }
+  }
+
+  flights.keys().sorted()
+}
+
+test "a harder wind carries embers farther" {
+  expect ember_flights(:east, :calm).is_empty()
+  expect ember_flights(:east, :breeze) == [(2, 0)]
+  expect ember_flights(:east, :strong) == [(2, 0), (3, 0)]
+  expect ember_flights(:east, :gale) == [(2, 0), (3, 0), (4, 0)]
+}
+
+test "embers fly the way that the wind is named" {
+  (toward, flight) = each(
+    (Direction.north, (0, -2)),
+    (Direction.northeast, (2, -2)),
+    (Direction.southeast, (2, 2)),
+    (Direction.south, (0, 2)),
+    (Direction.southwest, (-2, 2)),
+    (Direction.west, (-2, 0)),
+    (Direction.northwest, (-2, -2)),
+  )
+  expect ember_flights(toward, :breeze) == [flight]
+}
+
 test "the rain ends a fire" {
   fire = burn_out(Land.filled(deadfall), steady(:calm, days: 2), west_side, each(0..10))
   expect fire.day == 2 and fire.burns.all((spot, _) => spot.distance_to(west_side) <= 2)
