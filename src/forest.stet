@@ -27,6 +27,13 @@ pub type Forest {
     @fires.get(scar.fire) is some(fire) and fire.year == scar.year and fire.burns.has(@old_tree)
   }
 
+  // No fire that reached the living tree is missing from its scars, however long ago it was.
+  claim every i, fire in @fires {
+    if fire.burns.has(@old_tree) and not (@fatal_fire is some(fatal) and fatal < i) {
+      @scars.has(Scar { year: fire.year, fire: i })
+    }
+  }
+
   // No fire leaves two scars, and the scars are in order.
   claim every i in 1..@scars.size { @scars[i - 1].fire < @scars[i].fire }
 
@@ -36,6 +43,13 @@ pub type Forest {
       and fire.burns.get(@old_tree) is some(burn)
       and burn.flame != :surface
       and every scar in @scars { scar.fire <= fatal }
+  }
+
+  // It dies of the first such fire.
+  claim every i, fire in @fires {
+    if fire.burns.get(@old_tree) is some(burn) and burn.flame != :surface {
+      @fatal_fire is some(fatal) and fatal <= i
+    }
   }
 
 // The old tree stands in open pines, between the creek and the village.
@@ -56,6 +70,7 @@ pub fn Forest.last_fire_at(self, spot: Spot) -> Size? {
 // Enters a fire that's over in the log, and leaves its marks on the land and the tree.
 pub fn Forest.record(edit self, take fire: Fire) {
   require fire.year == @year and fire.land == @land
+  proved require fire.year == @year and fire.land == @land
 
   claim @fires == old @fires + [old fire]
 
@@ -72,6 +87,11 @@ pub fn Forest.record(edit self, take fire: Fire) {
     (old fire).burns.has(spot) or @land.at(spot) == (old @land).at(spot)
   }
 
+  // What it did reach is left as its flames would leave it.
+  claim every spot, burn in (old fire).burns {
+    is_left_by(burn.flame, (old @land).at(spot), @land.at(spot))
+  }
+
   @land = aftermath(fire)
   if @is_tree_alive() and fire.burns.has(@old_tree) {
     @scars.push(Scar { year: @year, fire: @fires.size })
@@ -79,6 +99,19 @@ pub fn Forest.record(edit self, take fire: Fire) {
   }
 
   @fires.push(fire)
+}
+
+// Only a crown fire takes the treetops. One on the ground can do no more than scorch them.
+spec fn is_left_by(flame: fire.Flame, was: Patch, now: Patch) -> Bool {
+  now.ground == (if was.ground == :homes { :ruins } else { was.ground })
+    and now.grass == 0
+    and if flame != :surface {
+      now.crowns == 0 and now.young == 0
+    } else {
+      now.wood <= was.wood / 3
+        and now.young <= max(was.young / 4, was.young - 40)
+        and (was.ground == :homes or 3 * was.crowns <= 4 * now.crowns <= 4 * was.crowns)
+    }
 }
 
 fn aftermath(fire: Fire) -> Land {

@@ -44,6 +44,8 @@ pub type Game {
   strikes_seen: Size = 0,
   rng: Rng,
 }
+  // The fire that waits for a choice is this year's, in the forest as it stands.
+  claim if @phase is :deciding(fire) { fire.year == @forest.year and fire.land == @forest.land }
 
 pub fn Game.new(seed: Int) -> Game {
   var rng = random.stream(seed, 0)
@@ -202,6 +204,9 @@ fn alarms(fire: Fire) -> List<Alarm> {
 }
 
 fn Game.record(edit self, take fire: Fire) -> Event {
+  proved require @phase is :spring | :summer
+  proved require fire.year == @forest.year and fire.land == @forest.land
+
   @goodwill = goodwill.after_fire(@goodwill, fire)
   @forest.record(fire)
   if @forest.land.homes() == 0 { @phase = :over(:village_lost) }
