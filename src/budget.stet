@@ -13,8 +13,8 @@ pub type Budget {
   pub readonly crews: Crews,
   pub readonly spent: Size = 0,
 }
-  // Wages and work together never come to more than the grant.
-  claim @spent + crew_wage * Int(@crews) <= @grant
+  // Wages, at $15k a crew, and work together never come to more than the grant.
+  claim @spent + 15 * Int(@crews) <= @grant
 
 // Keeps on as many of the crews as the grant can pay.
 pub fn Budget.new(grant: Grant, crews: Crews) -> Budget {
@@ -24,7 +24,11 @@ pub fn Budget.new(grant: Grant, crews: Crews) -> Budget {
   Budget { grant, crews: u8(min(Int(crews), grant / crew_wage)) }
 }
 
-pub fn Budget.left(self) -> Int { @grant - @spent - crew_wage * Int(@crews) }
+pub fn Budget.left(self) -> Int {
+  claim result == @grant - @spent - 15 * Int(@crews)
+
+  @grant - @spent - crew_wage * Int(@crews)
+}
 
 pub fn Budget.pay(edit self, cost: Size) {
   claim fails == (cost > (old self).left())

@@ -54,6 +54,11 @@ pub type Fire {
     if @kind == :planned and burn.cause == :lit { @land.at(spot).ground != :homes }
   }
 
+  // What has burned stays burned.
+  claim every method {
+    every spot, _ in old @burns { @burns.has(spot) }
+  }
+
 // The claims' terms are written from the rules, and share nothing with the code that they check.
 spec fn can_burn(land: Land, spot: Spot) -> Bool {
   patch = land.rows[spot.row][spot.column]
@@ -118,8 +123,18 @@ pub fn Fire.light(
   origin: Area,
   edit rng: Rng,
 ) -> Fire {
+  claim every spot: Spot {
+    patch = land.at(spot)
+    if origin.has(spot) and patch.ground == :soil and patch.has_fuel() { result.burns.has(spot) }
+  }
+
   var fire = Fire { year, kind, land, weather, origin }
-  for spot in origin.spots() {
+  spots = origin.spots()
+  for at, spot in spots {
+    invariant every lit in spots[..at] {
+      if land.at(lit).ground == :soil and land.at(lit).has_fuel() { fire.burns.has(lit) }
+    }
+
     if kind == :planned and land.at(spot).ground == :homes { continue }
     fire.ignite(spot, :lit, weather.winds[0], edit rng)
   }

@@ -47,6 +47,14 @@ pub type Game {
   // The fire that waits for a choice is this year's, in the forest as it stands.
   claim if @phase is :deciding(fire) { fire.year == @forest.year and fire.land == @forest.land }
 
+  // A year has one grant, and what's spent of it stays spent.
+  claim every method {
+    @forest.year > (old @forest).year
+      or (@forest.year == (old @forest).year
+        and @budget.grant == (old @budget).grant
+        and @budget.spent >= (old @budget).spent)
+  }
+
 pub fn Game.new(seed: Int) -> Game {
   var rng = random.stream(seed, 0)
   forest = Forest.generate(edit rng)
@@ -55,6 +63,8 @@ pub fn Game.new(seed: Int) -> Game {
 
 pub fn Game.set_crews(edit self, count: Crews) {
   require @phase is :spring
+
+  claim if fails { identical(self, old self) } else { @budget.crews == count }
 
   @budget.set_crews(count)
 }
@@ -69,6 +79,19 @@ pub fn Game.do_job(edit self, job: Job) -> Event {
   }
 
   claim @budget.grant == (old @budget).grant
+
+  // It's refused only if there's nothing to do, or too little money.
+  claim fails
+    == (job.spots((old @forest).land).is_empty()
+      or job.cost((old @forest).land) > (old @budget).left())
+
+  // A burn is one fire in the log, and lights every patch that was paid for.
+  claim if succeeds and job.task == :burn {
+    @forest.fires.size == (old @forest).fires.size + 1
+      and @forest.fires.last() is some(fire)
+      and fire.kind == :planned
+      and every spot in job.spots((old @forest).land) { fire.burns.has(spot) }
+  }
 
   // Thinning does every patch of its area that needs it, the old tree's too, and touches no other.
   claim if succeeds and job.task == :thin {
@@ -95,6 +118,12 @@ pub fn Game.do_job(edit self, job: Job) -> Event {
 }
 
 fn planned_burn(forest: Forest, area: Area, climate: Climate, edit rng: Rng) -> Fire {
+  claim result.kind == :planned and result.year == forest.year and result.land == forest.land
+  claim every spot: Spot {
+    patch = forest.land.at(spot)
+    if area.has(spot) and patch.ground == :soil and patch.has_fuel() { result.burns.has(spot) }
+  }
+
   weather = Weather.for_planned_burn(climate, edit rng)
   var fire = Fire.light(forest.year, :planned, forest.land, weather, area, edit rng)
   while not fire.is_out() {

@@ -33,6 +33,9 @@ pub fn Job.spots(self, land: Land) -> List<Spot> {
 }
 
 pub fn Job.cost(self, land: Land) -> Size {
+  // These are the prices that `help` gives.
+  claim result == if @task == :thin { 4 * @spots(land).size } else { 6 + 3 * @spots(land).size }
+
   Int(@task.setup) + Int(@task.price_per_patch) * @spots(land).size
 }
 
