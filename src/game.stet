@@ -85,11 +85,13 @@ pub fn Game.do_job(edit self, job: Job) -> Event {
     == (job.spots((old @forest).land).is_empty()
       or job.cost((old @forest).land) > (old @budget).left())
 
-  // A burn is one fire in the log, and lights every patch that was paid for.
+  // A burn is one fire in the log, is judged by the village, and lights every patch that was paid
+  // for.
   claim if succeeds and job.task == :burn {
     @forest.fires.size == (old @forest).fires.size + 1
       and @forest.fires.last() is some(fire)
       and fire.kind == :planned
+      and @goodwill == goodwill.after_fire(old @goodwill, fire)
       and every spot in job.spots((old @forest).land) { fire.burns.has(spot) }
   }
 
@@ -167,6 +169,13 @@ pub fn Game.advance(edit self) -> Event {
     }
   }
 
+  // Each spring's grant comes from the goodwill that's left after the winter.
+  claim if result == :new_year {
+    @goodwill == goodwill.after_winter(old @goodwill)
+      and @budget.grant == 50 + @goodwill
+      and @budget.spent == 0
+  }
+
   strike = @season.strikes.get(@strikes_seen) else return @close_year()
   @strikes_seen += 1
   @strike(strike)
@@ -203,6 +212,15 @@ fn Game.close_year(edit self) -> Event {
 // Fights the fire until it's out, or watches it until it's out or there's a new alarm.
 pub fn Game.respond(edit self, choice: Choice) -> Event {
   require @phase is :deciding(_)
+
+  // The fire either waits for another choice, or goes into the log and is judged by the village.
+  claim if result is :alarm(_) {
+    choice == :watch and @phase is :deciding(_) and identical(@forest, old @forest)
+  } else {
+    @forest.fires.size == (old @forest).fires.size + 1
+      and @forest.fires.last() is some(fire)
+      and @goodwill == goodwill.after_fire(old @goodwill, fire)
+  }
 
   :deciding(waiting) = @phase else panic("no fire is burning")
   var fire = waiting

@@ -11,6 +11,15 @@ pub fn grant(goodwill: Goodwill) -> Grant { 50 + goodwill }
 
 // The village cheers a quick catch, resents smoke, and is slow to forgive a lost home.
 pub fn after_fire(goodwill: Goodwill, fire: Fire) -> Goodwill {
+  // A fire that burns a home always costs goodwill while there's any left, however fast it's
+  // caught.
+  claim if any spot, _ in fire.burns { fire.land.at(spot).ground == :homes } {
+    result < goodwill or result == 0
+  }
+
+  // Only a fire that was fought and held to 15 patches earns any.
+  claim if result > goodwill { fire.fought_from is not none and fire.burns.size <= 15 }
+
   is_caught = fire.fought_from is not none and fire.burns.size <= 15
   praise = if is_caught { 4 } else { 0 }
   smoke = fire.burns.size / 15 + if fire.kind == :planned { 1 } else { 0 }
