@@ -22,7 +22,8 @@
 - Crews arrive after a fire's first day, and work nearest the village first. Once they're sent, they
   stay until it's out.
 - The lookout offers the choice again, once each, when a watched fire comes within 3 patches of the
-  village, reaches the crowns or meets a gale.
+  village, reaches the crowns or meets a gale. Two of those on one day make one call, and one
+  that's already so at the strike makes none.
 - Lightning never strikes the village. A strike on a patch with no fuel needs no choice.
 - An ember flies 2 patches in a breeze, up to 3 in a strong wind and up to 4 in a gale.
 - The rain's date is known, but only today's wind is. Droughts grow more common over the century.

@@ -222,11 +222,24 @@ pub fn Game.respond(edit self, choice: Choice) -> Event {
       and @goodwill == goodwill.after_fire(old @goodwill, fire)
   }
 
+  // A watched fire never burns on for a day near the village, in the crowns or in a gale, unless it
+  // had already come to that when the warden chose to watch.
+  claim before Fire.advance(burning, _) {
+    choice == :fight
+      or (old @phase is :deciding(seen) and every alarm: Alarm {
+        if has_earned(burning, alarm) { has_earned(seen, alarm) }
+      })
+  }
+
   :deciding(waiting) = @phase else panic("no fire is burning")
   var fire = waiting
   known = alarms(fire)
   if choice == :fight { fire.send_crews() }
   while not fire.is_out() {
+    invariant choice == :fight or fire.is_out() or every alarm: Alarm {
+      if has_earned(fire, alarm) { known.has(alarm) }
+    }
+
     if choice == :fight { crews.fight(edit fire, @budget.crews) }
     fire.advance(edit @rng)
     if choice == :watch and alarms(fire).first_where(alarm => not known.has(alarm)) is some(alarm) {
@@ -241,8 +254,20 @@ pub fn Game.respond(edit self, choice: Choice) -> Event {
   @record(fire)
 }
 
+// This is written from the rule, and shares nothing with `alarms`. Columns T to X of rows 5 to 14
+// are within 3 patches of the village.
+spec fn has_earned(fire: Fire, alarm: Alarm) -> Bool {
+  match alarm {
+    :near_village => any spot, _ in fire.burns { spot.column >= 19 and spot.row >= 4 }
+    :crowning => any _, burn in fire.burns { burn.flame != :surface }
+    :gale => any day, wind in fire.weather.winds { day <= fire.day and wind.strength == :gale }
+  }
+}
+
 // The alarms that a fire has earned so far. It never loses one, so each is raised once.
 fn alarms(fire: Fire) -> List<Alarm> {
+  claim every alarm: Alarm { result.has(alarm) == has_earned(fire, alarm) }
+
   Alarm.all.filter(alarm => match alarm {
     :near_village => fire.burns.any((spot, _) => grid.distance_to_village(spot) <= 3)
     :crowning => fire.crowned_count() > 0

@@ -44,6 +44,55 @@ test "every strike on fuel waits for a choice, and the lookout never repeats an 
   }
 }
 
+// The calls that a watched fire should have brought, worked out afterward from its entry in the
+// log.
+fn calls_owed(fire: Fire) -> List<(Int, Alarm)> {
+  var calls = List<(Int, Alarm)>(), known = Set<Alarm>()
+  for day in 0..fire.day {
+    var today = List<Alarm>()
+    if fire.burns.any((spot, burn) => burn.day == day and area("t5-x14").has(spot)) {
+      today.push(:near_village)
+    }
+
+    if fire.burns.any((_, burn) => burn.day == day and burn.flame != :surface) {
+      today.push(:crowning)
+    }
+
+    if fire.weather.winds[day].strength == :gale { today.push(:gale) }
+
+    // What's so on the first day is shown with the strike.
+    if day > 0 and today.first_where(alarm => not known.has(alarm)) is some(alarm) {
+      calls.push((day, alarm))
+    }
+
+    known.extend(today)
+  }
+
+  calls
+}
+
+test "the lookout calls on just the days that a watched fire nears the village, crowns or meets a gale" {
+  var kinds = Set<Alarm>()
+  for seed in 0..12 {
+    // Thirty years of fighting leave a forest that can crown.
+    var game = played(seed, 30, :fight), calls = List<(Int, Alarm)>()
+    while game.forest.year < 60 and game.phase is not :over(_) {
+      event = if game.phase is :deciding(_) { game.respond(:watch) } else { game.advance() }
+      if event is :alarm(alarm) and game.phase is :deciding(fire) {
+        calls.push((fire.day, alarm))
+        kinds.add(alarm)
+      }
+
+      if event is :fire_out(index) {
+        expect calls == calls_owed(game.forest.fires[index])
+        calls.clear()
+      }
+    }
+  }
+
+  expect kinds == Set.of(Alarm.all)
+}
+
 test "the village pays more to a warden who puts fires out" {
   seed = each(0..10)
   expect played(seed, 10, :fight).budget.grant > played(seed, 10, :watch).budget.grant

@@ -61,7 +61,11 @@ pub fn distance_to_nearest(spot: Spot, others: [Spot]) -> Int {
   others.map(other => spot.distance_to(other)).min() else panic("there's nothing to measure to")
 }
 
-pub fn distance_to_village(spot: Spot) -> Int { distance_to_nearest(spot, village) }
+pub fn distance_to_village(spot: Spot) -> Int {
+  claim result == max(max(22 - spot.column, 0), max(7 - spot.row, spot.row - 10))
+
+  distance_to_nearest(spot, village)
+}
 
 // Returns none if that's off the map.
 pub fn Spot.moved(self, direction: Direction, steps: u8 = 1) -> Spot? {
