@@ -156,6 +156,7 @@ fn Session.tell(edit self, event: Event) -> List<Text> {
 }
 
 fn Session.begin_year(edit self) -> List<Text> {
+  if @game.forest.year >= @resume_year { @stop_skipping() }
   var lines = @tell_of_spring()
   for outcome in @orders.carry_out(edit @game) { lines += @tell_of_order(outcome) }
   lines

@@ -30,6 +30,14 @@ test "a standing answer is used for those years, and no longer" {
   expect session.say("next 50").ends_with("> You have 2 crews. Fight or watch?")
 }
 
+test "once a run of years is over, a burn that escapes is mapped as usual" {
+  var session = Session.new(13)
+  _ = session.say("next 25 fight")
+  expect session.game.forest.year == 26
+  text = session.say("burn q3-t7")
+  expect text.contains("ESCAPED") and text.contains("[ ] where it began")
+}
+
 test "stop ends a run of years at the coming spring" {
   var session = at_first_strike(7)
   year = session.game.forest.year
