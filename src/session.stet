@@ -21,6 +21,8 @@ pub type Session {
   resume_year: Int = 1,      // the springs before this one pass without a prompt
   standing: Choice? = none,  // the answer to each fire until then
 }
+  // Only the player's own line can give a standing answer.
+  claim every method except [reply, obey] { @standing is none or @standing == old @standing }
 
 pub fn Session.new(seed: Int) -> Session { Session { game: Game.new(seed) } }
 
@@ -59,6 +61,15 @@ fn Session.prompt(self) -> Text {
 }
 
 fn Session.obey(edit self, command: Command) -> List<Text> {
+  // A fire gets only an answer that the player has typed, now or for this run of years. Quitting
+  // is left out because it plays the two rivals' games.
+  claim before Game.respond(_, choice) {
+    command == :quit
+      or command == :respond(choice)
+      or (command is :next(_, standing) and standing == choice)
+      or (command is :respond(_) and old @standing == choice)
+  }
+
   match command {
     :nothing => []
     :help => help_text.utf8_lossy().lines().map(line => "{line}")
@@ -130,8 +141,13 @@ fn Session.stop_skipping(edit self) {
 
 // Tells what happened, and goes on until the game needs the player.
 fn Session.carry_on(edit self, first: Event) -> List<Text> {
+  // It never answers for the warden, except with the standing answer.
+  claim before Game.respond(_, choice) { old @standing == choice }
+
   var lines = @tell(first)
   loop {
+    invariant @standing is none or @standing == old @standing
+
     event = match @game.phase {
       :over(_) => return lines
       :spring if @game.forest.year >= @resume_year => return lines

@@ -97,6 +97,29 @@ test "a loss ends a run of years, and the standing answer with it" {
   expect session.game.phase is not :over(_) and session.standing is none
 }
 
+test "the old tree's death ends a run of years, even if no home burns" {
+  line = each("next 100 fight", "next 100")
+  var lone_deaths = 0
+  for seed in 0..6 {
+    var session = Session.new(seed), text = ""
+    while session.game.forest.is_tree_alive() and session.game.phase is not :over(_) {
+      text = session.say(if session.game.phase == :spring { line } else { "fight" })
+    }
+
+    forest = session.game.forest
+    fatal = forest.fatal_fire else continue
+    if forest.fires[fatal].homes_lost() > 0 or forest.fires[fatal].year == 100 { continue }
+    lone_deaths += 1
+    expect forest.fires.size == fatal + 1
+    expect text.contains("After that, you take things a year at a time again.")
+
+    while session.game.phase is :deciding(_) { _ = session.say("fight") }
+    expect session.game.forest.year == forest.fires[fatal].year + 1
+  }
+
+  expect lone_deaths >= 2
+}
+
 test "looking at a patch in the fire says that the picture is from before it" {
   var session = at_first_strike(7)
   expect session.say("look f8").starts_with("The fire has reached it.")
@@ -159,5 +182,52 @@ test "whatever is typed, the reply fits the screen and ends with a prompt" (
     expect lines.last()?.starts_with("> ") == true
     expect lines.all(line => line.size <= 80 and line.is_ascii() and not line.has('\n'))
     expect session.game.budget.left() >= 0
+  }
+}
+
+// Expects that the warden chose the answer to each lightning fire that this command saw out.
+fn expect_only_chosen_answers(was: Game, command: Command, now: Game) {
+  var has_lost = false, answered = 0
+  for index in was.forest.fires.size..now.forest.fires.size {
+    fire = now.forest.fires[index]
+    if fire.kind == :lightning {
+      answered += 1
+      match command {
+        :respond(choice) => {
+          :deciding(waiting) = was.phase else panic("a fire was answered before it struck")
+          expect answered == 1 and fire.origin == waiting.origin
+          expect fire.fought_from == if choice == :fight { some(waiting.day) } else { none }
+        }
+        :next(years, some(choice)) => {
+          expect fire.year < was.forest.year + years and not has_lost
+          expect fire.fought_from == if choice == :fight { some(0) } else { none }
+        }
+        else => panic("nobody was asked about fire {index + 1}")
+      }
+    }
+
+    if fire.homes_lost() > 0 or now.forest.fatal_fire == index { has_lost = true }
+  }
+}
+
+test "whatever is typed, no fire is answered without the warden's word, and a refusal costs nothing" (
+  seed: Int,
+  script: List<Typed>,
+) {
+  set_time_limit(120s)
+  var session = Session.new(seed)
+  for typed in script {
+    order = command.parse(typed.line()) catch _ { Command.nothing }
+    was = session.game
+    var is_refused = false
+    _ = session.obey(order) catch _ {
+      is_refused = true
+      List<Text>()
+    }
+
+    expect_only_chosen_answers(was, order, session.game)
+    if is_refused {
+      expect session.game.budget == was.budget and session.game.forest == was.forest
+    }
   }
 }
