@@ -1,0 +1,86 @@
+// Forests with a past, for the tests of what's printed about them.
+import random
+import ./fire { Fire, Kind }
+import ./forest { Forest }
+import ./game { Choice, Game }
+import ./grid { Area }
+import ./weather { Dryness, Strength, Weather, Wind }
+import ./work { Job }
+
+// A whole tenure under a warden who changes tack from year to year, so that its log has every kind
+// of fire.
+pub fn tenure(seed: Int) -> Forest {
+  var game = Game.new(seed)
+  while game.phase is not :over(_) {
+    year = game.forest.year
+    if game.phase is :spring and year % 15 == 0 {
+      _ = game.do_job(Job { task: :burn, area: area("o4-q7") }) catch _ { :ended }
+    }
+
+    if game.phase is :deciding(fire) {
+      is_watching = year % 7 == 0 or (year % 7 == 1 and fire.day == 0)
+      _ = game.respond(if is_watching { Choice.watch } else { :fight })
+    } else if game.phase is not :over(_) {
+      _ = game.advance()
+    }
+  }
+
+  game.forest
+}
+
+pub fn area(name: Str) -> Area { Area.parse(name) else panic("that's no area") }
+
+// Seed 7's forest after this many ordinary years with no fire. Its old tree is at Q5.
+pub fn unburned(years: Int) -> Forest {
+  var forest = Game.new(7).forest
+  wait(edit forest, years)
+  forest
+}
+
+pub fn wait(edit forest: Forest, years: Int) {
+  var rng = random.new(1)
+  for _ in 0..years { forest.close_year(:ordinary, edit rng) }
+}
+
+// A fire that's just been lit, and will have three days of a steady wind toward the east.
+pub fn lit(
+  forest: Forest,
+  kind: Kind,
+  name: Str,
+  dryness: Dryness = :damp,
+  strength: Strength = :calm,
+) -> Fire {
+  var rng = random.new(1)
+  weather = Weather { dryness, winds: List.filled(3, Wind { toward: :east, strength }) }
+  Fire.light(forest.year, kind, forest.land, weather, area(name), edit rng)
+}
+
+// The first of many tries at a fire in the worst weather that is `wanted` after this many days.
+pub fn fierce(forest: Forest, kind: Kind, name: Str, days: Int, wanted: fn(Fire) -> Bool) -> Fire {
+  weather = Weather {
+    dryness: :tinder,
+    winds: List.filled(3, Wind { toward: :east, strength: :gale }),
+  }
+
+  var rng = random.new(1)
+  for _ in 0..200 {
+    var fire = Fire.light(forest.year, kind, forest.land, weather, area(name), edit rng)
+    for _ in 0..days { fire.advance(edit rng) }
+    if wanted(fire) { return fire }
+  }
+
+  panic("no such fire")
+}
+
+// Seed 7's forest in 1971, just after a lightning fire has killed the old tree and nothing else.
+pub fn with_dead_tree() -> Forest {
+  var forest = unburned(60)
+  forest.record(fierce(forest, :lightning, "q5", days: 0, fire => fire.crowned_count() == 1))
+  forest
+}
+
+pub fn fought(take fire: Fire) -> Fire {
+  var result = fire
+  result.send_crews()
+  result
+}
