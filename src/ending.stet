@@ -68,6 +68,10 @@ table epitaph(has_kept_homes: Bool, has_kept_forest: Bool, is_tree_alive: Bool) 
   false | false | _     => "The fires came anyway, and on their own terms."
 }
 
+fn judgment(own: Tally, is_tree_alive: Bool) -> Str {
+  epitaph(own.homes_lost <= 10, own.crowned <= 100 and own.open >= 200, is_tree_alive)
+}
+
 fn verdict(game: Game) -> Text {
   year = calendar(game.forest.year)
   if game.phase == :over(:village_lost) {
@@ -75,13 +79,7 @@ fn verdict(game: Game) -> Text {
   }
 
   if game.phase is not :over(_) { return "You hand in your badge in {year}." }
-  own = tally(game.forest)
-  judgment = epitaph(
-    own.homes_lost <= 10,
-    own.crowned <= 100 and own.open >= 200,
-    game.forest.is_tree_alive(),
-  )
-  "The century is over. {judgment}"
+  "The century is over. {judgment(tally(game.forest), game.forest.is_tree_alive())}"
 }
 
 pub fn reckoning(game: Game) -> List<Text> {
