@@ -3,6 +3,7 @@ import ./game { Game }
 import ./grid { Area }
 import ./land { Land }
 import ./patch { Patch }
+import ./samples { lit, tenure, unburned }
 import ./weather { Weather, Wind }
 
 fn symbol(lines: [Text], spot: Spot) -> Char { Char(lines[spot.row + 1][4 + 2 * spot.column]) }
@@ -55,4 +56,59 @@ test "the map of past fires counts the decades since each patch burned" {
   expect symbol(history_map(game.forest), struck) == '.'
   game.play_until(11, :fight)
   expect symbol(history_map(game.forest), struck) == '1'
+}
+
+// The forest's map, worked out from the layers.
+fn expected_symbol(patch: Patch) -> Char {
+  ladder = patch.grass / 4 + patch.wood / 2 + patch.young
+  match patch.ground {
+    :rock => ' '
+    :creek => '~'
+    :homes => 'H'
+    :ruins => '_'
+    :soil if patch.crowns < 20 => if patch.young >= 30 { 't' } else { '"' }
+    :soil => if ladder >= 120 { 'M' } else if ladder >= 80 { 'A' } else { '^' }
+  }
+}
+
+// A row with no key beside it may end early, at bare rock.
+fn padded(lines: [Text]) -> List<Text> { lines.map(line => line.pad_end(52)) }
+
+test "after a whole tenure, every map is right in every patch" {
+  forest = tenure(each(0..6))
+  cover = padded(forest_map(forest))
+  history = padded(history_map(forest))
+  layers = [Layer.grass, :wood, :young, :crowns].map(layer => padded(layer_map(forest, layer)))
+  for spot in grid.spots {
+    patch = forest.land.rows[spot.row][spot.column]
+    has_tree = spot == forest.old_tree and forest.fatal_fire is none
+    expect symbol(cover, spot) == if has_tree { '@' } else { expected_symbol(patch) }
+    if patch.ground != :soil {
+      expect (layers + [history]).all(lines => symbol(lines, spot) == expected_symbol(patch))
+      continue
+    }
+
+    for at, load in [patch.grass, patch.wood, patch.young, patch.crowns] {
+      expect symbol(layers[at], spot) == Char(".1234567899"[load / 10])
+    }
+
+    var mark: Char = '-'
+    for fire in forest.fires {
+      burn = fire.burns.get(spot) else continue
+      mark = if burn.flame == :surface {
+        Char(".123456789"[(forest.year - fire.year) / 10])
+      } else {
+        '#'
+      }
+    }
+
+    expect symbol(history, spot) == mark
+  }
+}
+
+test "a fire's map shows the homes that it burned, and not a patch that was put out as burning" {
+  var fire = lit(unburned(0), :lightning, "u8-w8")
+  fire.douse(Spot { column: 21, row: 7 })
+  fire.douse(Spot { column: 22, row: 7 })
+  expect fire_map(fire, none)[8].contains("^[*]. _ H")
 }

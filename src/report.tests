@@ -1,4 +1,5 @@
-import ./samples { fierce, fought, lit, tenure, unburned, wait, with_dead_tree }
+import random
+import ./samples { area, fierce, fought, lit, tenure, unburned, wait, with_dead_tree }
 
 test "of the fires in one year, only the one that reached the old tree is said to have scarred it" {
   var forest = unburned(0)
@@ -66,4 +67,42 @@ test "through a whole tenure, each summary tells that fire's own losses" {
     aloft = if crowned == 0 { "" } else { ", {crowned} in the crowns" }
     expect text.contains(": {patches(fire.burns.size)}{aloft}.")
   }
+}
+
+test "the warden is told today's wind, the rain's date and how near the front is" {
+  var rng = random.new(1)
+  weather = weather.Weather {
+    dryness: :damp,
+    winds: [
+      Wind { toward: :northeast, strength: :strong },
+      Wind { toward: :south, strength: :calm },
+    ],
+  }
+
+  var fire = Fire.light(1, :lightning, unburned(0).land, weather, area("m9-s9"), edit rng)
+  expect conditions(fire).join(" ")
+    == "The fuel is damp. There's a strong wind toward the northeast, and rain is 2 days off. The fire is 4 patches from the village."
+
+  fire.advance(edit rng)
+  expect conditions(fire).join(" ").contains("The air is still, and rain is 1 day off.")
+  expect alarm(:near_village, fire)
+    == "The lookout calls on day 2: the fire is closing on the village!"
+  expect alarm(:crowning, fire).ends_with("the fire has climbed into the crowns!")
+  expect alarm(:gale, fire).ends_with("a gale is rising!")
+}
+
+test "the warden is told of a fire in the village, or in the crowns" {
+  expect conditions(lit(unburned(0), :lightning, "w9"))
+    .join(" ")
+    .ends_with("The fire is in the village.")
+  expect conditions(with_dead_tree().fires[0])
+    .join(" ")
+    .ends_with("It's in the crowns, where no crew can go.")
+}
+
+test "the spring's briefing gives the grant and counts the pines" {
+  expect briefing(Game.new(7)) == [
+    "The village (40 homes) is content, and grants you $100k.",
+    "Pines: 272 open, 13 crowded, 0 choked.",
+  ]
 }

@@ -76,6 +76,21 @@ test "the log lists past fires, and each can be mapped again" {
   expect session.say(each("fire 0", "fire -9223372036854775808")).starts_with("There's no fire")
 }
 
+test "a past fire's map shows the old tree only if it was alive then" {
+  var session = Session.new(1)
+  while session.game.phase is not :over(_) {
+    _ = session.say(if session.game.phase == :spring { "next 100 fight" } else { "fight" })
+  }
+
+  forest = session.game.forest
+  fatal = forest.fatal_fire else panic("the tree survived")
+  expect fatal + 1 < forest.fires.size
+  for index in 0..forest.fires.size {
+    row = session.reply("fire {index + 1}")[forest.old_tree.row + 1]
+    expect (row[4 + 2 * forest.old_tree.column] == '@') == (index < fatal)
+  }
+}
+
 test "the reckoning is told once, at the end or on quitting" {
   var early = Session.new(7)
   expect early.say("quit").contains("You hand in your badge in 1911.") and early.has_quit
