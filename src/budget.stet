@@ -20,6 +20,7 @@ pub type Budget {
 pub fn Budget.new(grant: Grant, crews: Crews) -> Budget {
   claim result.grant == grant and result.spent == 0
   claim result.crews == crews or crew_wage * Int(crews) > grant
+  claim result.crews == crews or (result.crews < crews and result.left() < 15)
 
   Budget { grant, crews: u8(min(Int(crews), grant / crew_wage)) }
 }

@@ -49,3 +49,35 @@ test "crews start on the side nearest the village, and leave the crowns alone" (
   expect fire.doused.size == min(on_ground.size, 1)
   expect fire.doused.keys().first() == on_ground.min_by(spot => grid.distance_to_village(spot))
 }
+
+// How many of a row of twenty burning patches the crews put out in a day.
+fn days_work(patch: Patch, strength: Strength, crews: u8, day: Int) -> Int {
+  var rng = random.new(1)
+  var land = Land.filled(Patch { ground: :rock })
+  for column in 0..20 {
+    land.set(Spot { column, row: 8 }, Patch { grass: 100, wood: 100, young: 100 })
+    land.set(Spot { column, row: 7 }, patch)
+  }
+
+  weather = Weather { dryness: :tinder, winds: List.filled(2, Wind { toward: :north, strength }) }
+  origin = Area.between(Spot { column: 0, row: 8 }, Spot { column: 19, row: 8 })
+  var fire = Fire.light(1, :lightning, land, weather, origin, edit rng)
+  for _ in 0..day { fire.advance(edit rng) }
+  expect fire.front().size > 9
+  fight(edit fire, crews)
+  fire.doused.size
+}
+
+test "a crew does three light patches a day, and fewer in heavy fuel or a gale" {
+  light = Patch { grass: 100, wood: 88 }
+  heavy = Patch { grass: 100, wood: 90 }
+  expect days_work(light, :strong, crews: 1, day: 1) == 3
+  expect days_work(light, :strong, crews: 3, day: 1) == 9
+  expect days_work(heavy, :strong, crews: 2, day: 1) == 3
+  expect days_work(light, :gale, crews: 2, day: 1) == 3
+  expect days_work(heavy, :gale, crews: 2, day: 1) == 2
+}
+
+test "crews do nothing on a fire's first day" {
+  expect days_work(open_pines, :calm, crews: 6, day: 0) == 0
+}

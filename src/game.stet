@@ -120,6 +120,7 @@ pub fn Game.do_job(edit self, job: Job) -> Event {
 }
 
 fn planned_burn(forest: Forest, area: Area, climate: Climate, edit rng: Rng) -> Fire {
+  claim before crews.fight(_, count) { count == 2 }
   claim result.kind == :planned and result.year == forest.year and result.land == forest.land
   claim every spot: Spot {
     patch = forest.land.at(spot)
@@ -169,6 +170,18 @@ pub fn Game.advance(edit self) -> Event {
     }
   }
 
+  // The storms are the seed's, whatever the warden has done, and each fire starts where one struck.
+  claim if result == :new_year {
+    @season == Season.of(@seed, @forest.year) and @strikes_seen == 0
+  }
+
+  claim if @phase is :deciding(fire) {
+    (old @season).strikes.get(old @strikes_seen) is some(strike)
+      and fire.origin == Area { first: strike.spot, last: strike.spot }
+      and fire.weather == strike.weather
+      and fire.day == 0
+  }
+
   // Each spring's grant comes from the goodwill that's left after the winter.
   claim if result == :new_year {
     @goodwill == goodwill.after_winter(old @goodwill)
@@ -212,6 +225,12 @@ fn Game.close_year(edit self) -> Event {
 // Fights the fire until it's out, or watches it until it's out or there's a new alarm.
 pub fn Game.respond(edit self, choice: Choice) -> Event {
   require @phase is :deciding(_)
+
+  // Neither choice costs any money.
+  claim @budget == old @budget
+
+  // A fire that's fought gets all the crews that are paid for, and one that's watched gets none.
+  claim before crews.fight(_, count) { choice == :fight and count == (old @budget).crews }
 
   // The fire either waits for another choice, or goes into the log and is judged by the village.
   claim if result is :alarm(_) {
@@ -278,6 +297,9 @@ fn alarms(fire: Fire) -> List<Alarm> {
 fn Game.record(edit self, take fire: Fire) -> Event {
   proved require @phase is :spring | :summer
   proved require fire.year == @forest.year and fire.land == @forest.land
+
+  // A fire ends the tenure only by leaving no home standing.
+  claim @phase == if @forest.land.homes() == 0 { :over(:village_lost) } else { old @phase }
 
   @goodwill = goodwill.after_fire(@goodwill, fire)
   @forest.record(fire)
