@@ -113,6 +113,8 @@ expect parse("map young") == :layer_map(:young)
 expect parse(each("map rain", "look", "look a0", "fire")) fails Mistake { .. }
 expect parse("crews 3") == :crews(3)
 expect parse(each("crews", "crews 0", "crews -1", "crews 256")) fails Mistake { .. }
+expect parse(each("f", "fight")) == :respond(:fight)
+expect parse(each("w", "watch")) == :respond(:watch)
 expect parse("n") == :next(1, none)
 
 expect parse(

@@ -123,3 +123,9 @@ test "losing the last home ends the tenure on the spot" {
 
   expect lost > 0
 }
+
+test "the rivals serve out the summer in which the player quits" {
+  var game = Game.new(7)
+  expect game.advance() == :struck
+  expect rival(game, each(Choice.all)).forest.year == 2
+}

@@ -60,3 +60,11 @@ test "the village rebuilds one patch every five years" {
   for _ in 0..10 { forest.close_year(:wet, edit rng) }
   expect forest.land.homes() == 10
 }
+
+test "the whole village is rebuilt in the end, at the close of each fifth year" {
+  var forest = forest_of(Patch { ground: :ruins }), rng = random.new(1)
+  for year in 1..=50 {
+    forest.close_year(:wet, edit rng)
+    expect forest.land.homes() == 5 * min(year / 5, 8)
+  }
+}

@@ -68,6 +68,15 @@ fn severity(dryness: Dryness, wind: Wind) -> Int {
   max(dryness.percent + wind.strength.push / 2 - 80, 0)
 }
 
+test "homes catch from woody fuel, a crown fire or each other, and not from grass" {
+  homes = Patch { ground: :homes }
+  still = Wind { toward: :east, strength: :calm }
+  expect of_spread(Patch { grass: 100 }, false, homes, :east, :tinder, still) == 0
+  expect of_spread(Patch { wood: 60, young: 60 }, false, homes, :east, :dry, still) > 0
+  expect of_spread(Patch { crowns: 60 }, true, homes, :east, :dry, still) > 0
+  expect of_spread(homes, false, homes, :east, :dry, still) > 0
+}
+
 test "fire runs best uphill, downwind, and through dry, heavy fuel" {
   light = Patch { grass: 60 }
   heavy = Patch { grass: 60, wood: 60 }

@@ -39,6 +39,30 @@ test "an order replaces the same job's, and can be canceled by its number" {
   expect orders.cancel(1)?.interval == 9 and orders.list.is_empty()
 }
 
+test "orders are told apart by task and by area, and only the one that's named is canceled" {
+  var game = Game.new(7), orders = Orders {}
+  jobs = [job(:thin, "q14"), job(:burn, "q14"), job(:thin, "r14")]
+  for each in jobs { _ = orders.give(each, 5, edit game) }
+  expect orders.cancel(2)?.job == jobs[1]
+  expect orders.list.map(order => order.job) == [jobs[0], jobs[2]]
+}
+
+test "an order that isn't needed costs nothing, and comes around again on time" {
+  var game = Game.new(7), orders = Orders {}
+  expect orders.give(job(:thin, "w8"), 5, edit game) is :not_needed(_)
+  expect orders.list[0].due == 6 and game.budget.spent == 0
+}
+
+test "a drought holds up a standing burn, but not thinning or a burn that's ordered once" {
+  var game = Game.new(7), orders = Orders {}
+  game.play_until(3, :fight)
+  expect game.season.climate == :drought
+  expect orders.give(job(:burn, "m8"), 5, edit game) is :waits_for_rain(_)
+  expect game.budget.spent == 0
+  expect orders.give(job(:thin, "q14"), 5, edit game) is :done(_)
+  expect game.do_job(job(:burn, "m8")) is :fire_out(_)
+}
+
 // These hold the game's balance in place, over twenty mountains.
 data Losses { homes: Int = 0, crowns: Int = 0, early_crowns: Int = 0, old_trees: Int = 0 }
 

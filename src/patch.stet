@@ -120,6 +120,8 @@ expect Patch { wood: 40, young: 60, crowns: 60 }.cover() == :crowded
 expect Patch { wood: 80, young: 80, crowns: 60 }.cover() == :choked
 expect Patch { young: 80, crowns: 19 }.cover() == :saplings
 
+expect Patch { grass: 30, wood: 90, young: 90, crowns: 75 }.killed() == Patch { wood: 25 }
+
 test "open pines that never burn are crowded in 35 years, and choked in 55" {
   var patch = Patch { grass: 60, wood: 10, crowns: 50 }
   for year in 1..=55 {

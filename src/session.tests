@@ -67,6 +67,19 @@ test "a standing order is carried out in the springs that are skipped" {
   expect session.say("next 13 fight").count("Thinned") == 0
 }
 
+test "an order that's waiting is listed as overdue" {
+  var session = Session.new(7)
+  expect session.say("burn a1-x14 every 5").starts_with("The order to burn A1-X14 waits:")
+  expect session.say("orders").starts_with("1. burn A1-X14 every 5: overdue")
+}
+
+test "a large fire that was answered in person is mapped when it's out" {
+  var session = at_first_strike(7)
+  (map, some(_)) =
+    session.say("watch").cut_text("Fire 1, at F8, watched: 32 patches.") else panic("no summary")
+  expect map.contains("[.]")
+}
+
 test "the log lists past fires, and each can be mapped again" {
   var session = Session.new(7)
   expect session.say("fire 1").starts_with("There's no fire 1 in the log.")
@@ -110,6 +123,22 @@ test "a loss ends a run of years, and the standing answer with it" {
   text = session.say("next 100 watch")
   expect text.count("BURNED.") == 1 and text.contains("you take things a year at a time again.")
   expect session.game.phase is not :over(_) and session.standing is none
+}
+
+test "homes that a standing burn takes end a run of years too" {
+  var cases = 0
+  for seed in 0..20 {
+    var session = Session.new(seed)
+    _ = session.say("burn v7-v12 every 25")
+    _ = session.say("next 100 fight")
+    fires = session.game.forest.fires
+    loss = fires.find_where(fire => fire.homes_lost() > 0) else continue
+    if fires[loss].kind != :planned or fires[loss].year == 1 { continue }
+    cases += 1
+    expect fires.size == loss + 1 and session.game.forest.year == fires[loss].year
+  }
+
+  expect cases > 0
 }
 
 test "the old tree's death ends a run of years, even if no home burns" {
