@@ -95,6 +95,9 @@ pub fn Game.do_job(edit self, job: Job) -> Event {
       and every spot in job.spots((old @forest).land) { fire.burns.has(spot) }
   }
 
+  // A burn gets this year's weather, so one in a drought is a gamble.
+  claim before Weather.for_planned_burn(climate, _) { climate == (old @season).climate }
+
   // Thinning does every patch of its area that needs it, the old tree's too, and touches no other.
   claim if succeeds and job.task == :thin {
     every spot: Spot {
@@ -159,6 +162,9 @@ pub fn Game.advance(edit self) -> Event {
         and now.crowns >= was.crowns
     }
   }
+
+  // The growth is that of the year that's ending.
+  claim before Forest.close_year(_, climate, _) { climate == (old @season).climate }
 
   // Each year's end adds to the fallen wood under the pines, until that layer is full.
   claim if result is :new_year | :ended {

@@ -122,6 +122,15 @@ test "droughts are more common late in the century" {
   expect 50 < early and early * 3 < late * 2
 }
 
+test "a planned burn begins in a breeze away from the village, in fuel as dry as the year" (
+  seed: Int,
+) {
+  var rng = random.new(seed)
+  burns = Climate.all.map(climate => Weather.for_planned_burn(climate, edit rng))
+  expect burns.map(burn => burn.dryness) == [:damp, :dry, :parched]
+  expect burns.all(burn => burn.winds[0] == Wind { toward: :west, strength: :breeze })
+}
+
 test "lightning never strikes the village" {
   strikes = Season.of(each(0..20), each(1..=century)).strikes
   expect strikes.all(strike => grid.distance_to_village(strike.spot) > 0)
