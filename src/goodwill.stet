@@ -27,7 +27,13 @@ pub fn after_fire(goodwill: Goodwill, fire: Fire) -> Goodwill {
 }
 
 // Gratitude and grudges both fade.
-pub fn after_winter(goodwill: Goodwill) -> Goodwill { goodwill + (neutral - goodwill) / 10 }
+pub fn after_winter(goodwill: Goodwill) -> Goodwill {
+  // One winter takes no more than a tenth of either.
+  claim min(goodwill, 50) <= result <= max(goodwill, 50)
+  claim 10 * (result - goodwill).abs() <= (50 - goodwill).abs()
+
+  goodwill + (neutral - goodwill) / 10
+}
 
 pub table mood(goodwill: Goodwill) -> Str {
   0..=19  => "angry"
