@@ -30,7 +30,8 @@
 - A job pays only for the patches that it would change. A planned burn brings its own two crews.
 - A standing order that's short of money waits, and the longest overdue goes first. A standing burn
   waits out a drought, but one that's ordered just once may go ahead.
-- A run of years (`next 10`) and its standing answer end early if homes burn or the old tree dies.
+- A run of years (`next 10`) and its standing answer end together, and early if homes burn or the old
+  tree dies. A standing answer also answers the lookout's calls.
 - A village patch is five homes, and one patch is rebuilt every fifth year.
 - A planned burn scars the old tree like any other fire, and the fire that kills it leaves its last scar.
 - The best verdict needs at most 10 homes burned, at most 100 patches lost to crown fire, 200 open

@@ -36,21 +36,52 @@ There's no saved game, but a seed and the same lines replay one exactly.
 
 ## What's proved
 
+**Fire**
 - Nothing burns without fuel. Each burned patch was lit at the start, or caught from a patch that
   was burning the day before and hadn't been put out: by flames from next door, or by an ember that
-  the day's wind blew straight to it.
+  the day's wind blew straight to it. An ember flies 2 patches in a breeze, up to 3 in a strong wind
+  and up to 4 in a gale.
 - Fire reaches a patch's treetops only from enough fuel below them, or from a crown fire next door.
-  Pines that count as open never torch by themselves, and thinning leaves too little to climb.
-- Every scar in the old tree's record matches a fire that reached it that year. Each fire that
-  reaches the living tree leaves one scar, and the tree dies only of fire in its own crown.
-- A fire leaves the patches that it didn't reach exactly as they were, and a year's growth never
-  lessens a patch's wood or young trees.
-- Wages and work never exceed the year's grant. A job is paid for in full, or nothing happens.
+  Pines that count as open never torch by themselves, and no crew puts out a crown fire.
+- Each fire is worked out on the forest as it stands. It leaves the patches that it didn't reach
+  exactly as they were, and where it stays on the ground, at least three quarters of the crowns.
 - A planned burn never lights a home directly, though it can spread to one.
 
-**Checked as it runs:** that a fire was worked out on the forest as it stands, in the present year.
+**The forest**
+- Every scar in the old tree's record matches a fire that reached it that year. Each fire that
+  reaches the living tree leaves one scar, and the tree dies of the first fire in its own crown and
+  of nothing else.
+- The passing of a year never lessens the wood, young trees or crowns of any patch of forest. Where
+  crowns and young trees add up to 50% or more, it adds fallen wood until that layer is full.
+- Thinning does every patch of its area that has 10% young trees or over 60% crowns, and leaves too
+  little there to climb. It touches no other patch.
 
-**Only tested:** that fires do spread and crown, and how readily; the crews, prices and standing
-orders; that you're asked about each strike; that the maps and the tree's story show what happened;
-and the balance, which is that fighting everything costs the forest, watching everything costs
-homes, and planned burns save both.
+**Money**
+- Wages and work never exceed the year's grant, and a year has only one grant. Fighting is free.
+- A job is paid for in full at the prices in `help`, or nothing happens. It's refused only if it has
+  nothing to do or you're short of money, and a burn reaches every patch that you paid for.
+- A fire that burns a home lowers the village's goodwill, if there's any left, and only one that's
+  fought and held to 15 patches raises it. Each spring's grant is $50k plus that goodwill, after a
+  winter that moves it at most a tenth of the way back to the middle. How much a fire changes it is
+  only tested.
+
+**Your choices**
+- Lightning that finds fuel waits for a choice, and gets only one that you gave, then or as a
+  standing answer. Reading what you type, and when a standing answer ends, are only tested.
+- A watched fire never burns on for a day within 3 patches of the village, in the crowns or in a
+  gale, unless it had already come to that when you last chose to watch. A standing answer makes
+  that choice for you.
+
+These proofs are about the game's state and stop short of what's printed. They don't say that the
+program can't crash. The compass directions, which pines count as open and which patches have fuel
+enough for a strike or a paid burn are defined once, for both the game and its proofs, and are
+checked by tests.
+
+**Checked as it runs:** that work is done only in spring, that a choice is made only while a fire
+waits for one, and that crews put out only what's burning.
+
+**Only tested:** that fires do spread and crown, and how readily; how much a crew does in a day;
+standing orders and rebuilding; that the lookout makes no needless call; that a loss ends a run of
+years; that the maps, summaries, `look` and the tree's story show what happened; the verdict and the
+reckoning; and the balance, which is that fighting everything costs the forest, watching everything
+costs homes, and planned burns save both.
