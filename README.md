@@ -53,8 +53,8 @@ There's no saved game, but a seed and the same lines replay one exactly.
   of nothing else.
 - The passing of a year never lessens the wood, young trees or crowns of any patch of forest. Where
   crowns and young trees add up to 50% or more, it adds fallen wood until that layer is full.
-- Thinning does every patch of its area that has 10% young trees or over 60% crowns, and leaves too
-  little there to climb. It touches no other patch.
+- Thinning does every patch of its area that has at least 10% young trees or over 60% crowns, and
+  leaves too little there to climb. It touches no other patch.
 
 **Money**
 - Wages and work never exceed the year's grant, and a year has only one grant. Fighting is free.

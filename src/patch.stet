@@ -115,6 +115,11 @@ pub fn Patch.cover(self) -> Cover {
   }
 }
 
+expect each(Patch { grass: 34 }, Patch { wood: 34 }, Patch { young: 67 }).has_fuel()
+
+expect not each(Patch { grass: 33 }, Patch { wood: 33 }, Patch { young: 66, crowns: 100 })
+  .has_fuel()
+
 expect Patch { grass: 100, wood: 100, crowns: 60 }.cover() == :open
 expect Patch { wood: 40, young: 60, crowns: 60 }.cover() == :crowded
 expect Patch { wood: 80, young: 80, crowns: 60 }.cover() == :choked
