@@ -118,6 +118,33 @@ test "the reckoning is told once, at the end or on quitting" {
   expect session.say("quit") == ""
 }
 
+// A session that's waiting for a choice about a fire that has just reached the old tree.
+fn with_fire_at_the_tree() -> Session {
+  var session = at_first_strike(26)
+  _ = session.say("watch")
+  expect session.game.phase is :deciding(fire) and fire.is_burning(session.game.forest.old_tree)
+  session
+}
+
+test "a fire that has reached the old tree scars it, even if the warden quits" {
+  var session = with_fire_at_the_tree()
+  expect session.say("quit").contains("and you let it burn. A shallow scar.")
+}
+
+test "homes that have burned are in the reckoning, even if the warden quits during their fire" {
+  var session = Session.new(9)
+  for line in ["next 45 fight", "next 100", "watch"] { _ = session.say(line) }
+  expect session.game.forest.fires.sum(fire => fire.homes_lost()) == 5
+  expect session.game.phase is :deciding(fire) and fire.homes_lost() == 10
+  expect session.say("quit").words().list().join(" ").contains("Homes burned 15 ")
+}
+
+test "the old tree's story says when it leaves out a fire that has reached the tree" {
+  var reached = with_fire_at_the_tree(), spared = at_first_strike(7)
+  expect reached.say("tree").starts_with("The fire has reached it.")
+  expect spared.say("tree").starts_with("The old tree at Q5")
+}
+
 test "a loss ends a run of years, and the standing answer with it" {
   var session = Session.new(6)
   text = session.say("next 100 watch")
