@@ -83,5 +83,8 @@ fn verdict(game: Game) -> Text {
 }
 
 pub fn reckoning(game: Game) -> List<Text> {
+  // It counts from the log, so every fire has to be in there by now.
+  proved require game.phase is not :deciding(_)
+
   report.paragraph(verdict(game)) + [""] + comparison(game)
 }

@@ -54,9 +54,9 @@ pub type Fire {
     if @kind == :planned and burn.cause == :lit { @land.at(spot).ground != :homes }
   }
 
-  // What has burned stays burned.
+  // What has burned stays burned, in the same way.
   claim every method {
-    every spot, _ in old @burns { @burns.has(spot) }
+    every spot, burn in old @burns { @burns.get(spot) == burn }
   }
 
 // The claims' terms are written from the rules, and share nothing with the code that they check.

@@ -247,6 +247,15 @@ pub fn Game.respond(edit self, choice: Choice) -> Event {
       and @goodwill == goodwill.after_fire(old @goodwill, fire)
   }
 
+  // Nothing that it had burned is forgotten, and it goes into the log only once it's out.
+  claim if old @phase is :deciding(seen) {
+    if @phase is :deciding(fire) {
+      is_later_state(fire, seen)
+    } else {
+      @forest.fires.last() is some(fire) and is_later_state(fire, seen) and fire.is_out()
+    }
+  }
+
   // A watched fire never burns on for a day near the village, in the crowns or in a gale, unless it
   // had already come to that when the warden chose to watch.
   claim before Fire.advance(burning, _) {
@@ -261,6 +270,7 @@ pub fn Game.respond(edit self, choice: Choice) -> Event {
   known = alarms(fire)
   if choice == :fight { fire.send_crews() }
   while not fire.is_out() {
+    invariant is_later_state(fire, waiting)
     invariant choice == :fight or fire.is_out() or every alarm: Alarm {
       if has_earned(fire, alarm) { known.has(alarm) }
     }
@@ -277,6 +287,11 @@ pub fn Game.respond(edit self, choice: Choice) -> Event {
 
   @phase = :summer
   @record(fire)
+}
+
+spec fn is_later_state(fire: Fire, earlier: Fire) -> Bool {
+  fire.origin == earlier.origin
+    and every spot, burn in earlier.burns { fire.burns.get(spot) == burn }
 }
 
 // This is written from the rule, and shares nothing with `alarms`. Columns T to X of rows 5 to 14

@@ -45,6 +45,8 @@ pub fn Session.reply(edit self, line: Str) -> List<Text> {
 }
 
 fn Session.farewell(self) -> List<Text> {
+  proved require @game.phase is not :deciding(_)
+
   var lines: List<Text> = ["", "=".repeat(78)]
   lines += story.tree_record(@game.forest)
   lines + [""] + ending.reckoning(@game)
