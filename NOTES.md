@@ -15,6 +15,8 @@
 
 ## Other rules
 - A tenure ends after 100 years, when the last home burns, or on `quit`. The end of input just exits.
+- A fire enters the record when it's out, so until then only `map` shows it. If I quit first, it
+  burns no further, and is recorded as far as it had come, as a watched fire.
 - The grant is $50k to $150k. A fire that's fought and held to 15 patches raises it, smoke and
   burned homes lower it, and it drifts back toward $100k. Unspent money doesn't carry over.
 - A warden always has at least one crew. Crews stay on from year to year, are paid first, and are let

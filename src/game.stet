@@ -289,6 +289,19 @@ pub fn Game.respond(edit self, choice: Choice) -> Event {
   @record(fire)
 }
 
+// The warden walks away from a fire. It burns no further, and goes into the log as it stands.
+pub fn Game.abandon_fire(edit self) {
+  require @phase is :deciding(_)
+
+  claim @phase is not :deciding(_)
+  claim if old @phase is :deciding(seen) { @forest.fires == (old @forest).fires + [seen] }
+
+  :deciding(waiting) = @phase else panic("no fire is burning")
+  fire = waiting
+  @phase = :summer
+  _ = @record(fire)
+}
+
 spec fn is_later_state(fire: Fire, earlier: Fire) -> Bool {
   fire.origin == earlier.origin
     and every spot, burn in earlier.burns { fire.burns.get(spot) == burn }

@@ -40,14 +40,19 @@ pub fn Session.reply(edit self, line: Str) -> List<Text> {
     })
   }
 
-  if was_warden and @game.phase is :over(_) { lines += @farewell() }
+  if was_warden and (@has_quit or @game.phase is :over(_)) { lines += @farewell() }
   if @has_quit { lines } else { lines + [@prompt()] }
 }
 
-fn Session.farewell(self) -> List<Text> {
-  proved require @game.phase is not :deciding(_)
+fn Session.farewell(edit self) -> List<Text> {
+  var lines = List<Text>()
+  if @game.phase is :deciding(_) {
+    @game.abandon_fire()
+    lines.push("You leave with the fire still burning.")
+    lines += report.paragraph(report.fire_summary(@game.forest, @game.forest.fires.size - 1))
+  }
 
-  var lines: List<Text> = ["", "=".repeat(78)]
+  lines += ["", "=".repeat(78)]
   lines += story.tree_record(@game.forest)
   lines + [""] + ending.reckoning(@game)
 }
@@ -63,11 +68,9 @@ fn Session.prompt(self) -> Text {
 }
 
 fn Session.obey(edit self, command: Command) -> List<Text> {
-  // A fire gets only an answer that the player has typed, now or for this run of years. Quitting
-  // is left out because it plays the two rivals' games.
+  // A fire gets only an answer that the player has typed, now or for this run of years.
   claim before Game.respond(_, choice) {
-    command == :quit
-      or command == :respond(choice)
+    command == :respond(choice)
       or (command is :next(_, standing) and standing == choice)
       or (command is :respond(_) and old @standing == choice)
   }
@@ -83,7 +86,11 @@ fn Session.obey(edit self, command: Command) -> List<Text> {
     :layer_map(layer) => maps.layer_map(@game.forest, layer)
     :history_map => maps.history_map(@game.forest)
     :look(spot) => @before_the_fire(spot) + views.look(@game.forest, spot)
-    :tree => story.tree_record(@game.forest)
+    :tree => if @game.forest.is_tree_alive() {
+      @before_the_fire(@game.forest.old_tree) + story.tree_record(@game.forest)
+    } else {
+      story.tree_record(@game.forest)
+    }
     :log => report.fire_log(@game.forest)
     :fire(number) => {
       if not 1 <= number <= @game.forest.fires.size {
@@ -126,7 +133,7 @@ fn Session.obey(edit self, command: Command) -> List<Text> {
     }
     :quit => {
       @has_quit = true
-      if @game.phase is :over(_) { [] } else { @farewell() }
+      []
     }
   }
 }
