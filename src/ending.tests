@@ -129,3 +129,12 @@ test "the rivals serve out the summer in which the player quits" {
   expect game.advance() == :struck
   expect rival(game, each(Choice.all)).forest.year == 2
 }
+
+test "the reckoning says that a rival lost the village" {
+  var game = Game.new(8)
+  game.play_until(101, :fight)
+  expect game.phase == :over(:served) and rival(game, :watch).phase == :over(:village_lost)
+  expect reckoning(game)
+    .join(" ")
+    .ends_with("The warden who watched all lost the last home in 1973, and served no longer.")
+}
