@@ -138,3 +138,29 @@ test "the reckoning says that a rival lost the village" {
     .join(" ")
     .ends_with("The warden who watched all lost the last home in 1973, and served no longer.")
 }
+
+test "each rival's column covers all of the player's years, or says where it ends" {
+  set_time_limit(120s)
+  var cut_short = Set<Choice>()
+
+  // A warden who fights everything seldom loses the village, but does with seed 171.
+  for seed in List.filled_by(20, seed => seed) + [171] {
+    var game = Game.new(seed)
+    _ = game.do_job(Job { task: :burn, area: area("u7-v12") })
+    for year in [30, 70, 101] {
+      game.play_until(year, :fight)
+      text = reckoning(game).join(" ")
+      for (choice, name) in [(Choice.fight, "who fought all"), (Choice.watch, "who watched all")] {
+        forest = rival(game, choice).forest
+        if forest.land.homes() > 0 {
+          expect forest.year >= game.forest.year and not text.contains(name)
+        } else {
+          expect text.contains("{name} lost the last home in {1910 + forest.year}")
+          cut_short.add(choice)
+        }
+      }
+    }
+  }
+
+  expect cut_short == Set.of(Choice.all)
+}
