@@ -36,5 +36,7 @@
   tree dies. A standing answer also answers the lookout's calls.
 - A village patch is five homes, and one patch is rebuilt every fifth year.
 - A planned burn scars the old tree like any other fire, and the fire that kills it leaves its last scar.
+- The two rivals serve out the year in which my tenure ends, unless I quit in spring. One who loses
+  the last home stops there, and the reckoning says so.
 - The best verdict needs at most 10 homes burned, at most 100 patches lost to crown fire, 200 open
   ones left, and the old tree alive.

@@ -43,12 +43,9 @@ fn row(label: Str, tallies: [Tally], cell: fn(Tally) -> Text) -> Text {
 }
 
 fn comparison(game: Game) -> List<Text> {
-  tallies = [
-    tally(game.forest),
-    tally(rival(game, :fight).forest),
-    tally(rival(game, :watch).forest),
-  ]
-  [
+  (fighter, watcher) = (rival(game, :fight), rival(game, :watch))
+  tallies = [tally(game.forest), tally(fighter.forest), tally(watcher.forest)]
+  rows: List<Text> = [
     "Under the same lightning".pad_end(30) + "           You    Fought all   Watched all",
     row("  Lightning fires", tallies, each => "{each.fires}"),
     row("  Planned burns", tallies, each => "{each.planned}"),
@@ -58,6 +55,14 @@ fn comparison(game: Game) -> List<Text> {
     row("  Crowded or choked pines", tallies, each => "{each.overgrown}"),
     row("  The old tree", tallies, each => each.tree),
   ]
+  rows + tell_of_lost_village("fought", fighter) + tell_of_lost_village("watched", watcher)
+}
+
+// Such a rival's column stops at that year, so it would mislead without this.
+fn tell_of_lost_village(habit: Str, other: Game) -> List<Text> {
+  if other.phase != :over(:village_lost) { return [] }
+  year = calendar(other.forest.year)
+  ["", "The warden who {habit} all lost the last home in {year}, and served no longer."]
 }
 
 table epitaph(has_kept_homes: Bool, has_kept_forest: Bool, is_tree_alive: Bool) -> Str {
