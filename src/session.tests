@@ -168,6 +168,23 @@ test "homes that a standing burn takes end a run of years too" {
   expect cases > 0
 }
 
+// Says this, and fights each fire that it's asked about, until the next spring's prompt.
+fn Session.say_and_fight(edit self, line: Str) -> Text {
+  var text = @say(line)
+  while @game.phase is :deciding(_) { text += "\n" + @say("fight") }
+  text
+}
+
+test "a standing burn's loss in the last spring of a run brings the briefing, and says that it ended" {
+  var session = Session.new(3)
+  _ = session.say("burn v7-v12 every 25")
+  (_, some(spring)) =
+    session.say_and_fight("next 26").cut_text("== 1936, year 26") else panic("it ended earlier")
+  expect session.game.forest.year == 26 and spring.contains("a planned burn: 8 patches. 5 HOMES")
+  expect spring.contains("The village (40 homes) is")
+  expect spring.contains("After that, you take things a year at a time again.")
+}
+
 test "the old tree's death ends a run of years, even if no home burns" {
   line = each("next 100 fight", "next 100")
   var lone_deaths = 0
