@@ -185,6 +185,20 @@ test "a standing burn's loss in the last spring of a run brings the briefing, an
   expect spring.contains("After that, you take things a year at a time again.")
 }
 
+test "however a run of years ends, just that spring is briefed, and an early end is explained" {
+  set_time_limit(120s)
+  (years, answer) = (each(25, 26, 27), each("", "fight", "watch"))
+  for seed in 0..13 {
+    var session = Session.new(seed)
+    _ = session.say("burn v7-v12 every 25")
+    text = session.say_and_fight("next {years} {answer}")
+    year = session.game.forest.year
+    (_, some(spring)) = text.cut_text("year {year} of 100") else panic("it has no heading")
+    expect text.count("grants you") == 1 and spring.contains("grants you")
+    if year < 1 + years { expect text.count("a year at a time again") == 1 }
+  }
+}
+
 test "the old tree's death ends a run of years, even if no home burns" {
   line = each("next 100 fight", "next 100")
   var lone_deaths = 0
