@@ -27,7 +27,8 @@ pub type Session {
 pub fn Session.new(seed: Int) -> Session { Session { game: Game.new(seed) } }
 
 pub fn Session.opening(self) -> List<Text> {
-  report.welcome(@game.seed) + maps.forest_map(@game.forest) + @tell_of_spring() + [@prompt()]
+  spring = @tell_of_spring(report.briefing(@game))
+  report.welcome(@game.seed) + maps.forest_map(@game.forest) + spring + [@prompt()]
 }
 
 pub fn Session.reply(edit self, line: Str) -> List<Text> {
@@ -182,9 +183,12 @@ fn Session.tell(edit self, event: Event) -> List<Text> {
 
 fn Session.begin_year(edit self) -> List<Text> {
   if @game.forest.year >= @resume_year { @stop_skipping() }
-  var lines = @tell_of_spring()
+
+  // The briefing is from before the work, but only the work shows whether the run ends here.
+  briefing = report.briefing(@game)
+  var lines = List<Text>()
   for outcome in @orders.carry_out(edit @game) { lines += @tell_of_order(outcome) }
-  lines
+  @tell_of_spring(briefing) + lines
 }
 
 fn Session.tell_of_order(edit self, outcome: Outcome) -> List<Text> {
@@ -196,9 +200,9 @@ fn Session.tell_of_order(edit self, outcome: Outcome) -> List<Text> {
   }
 }
 
-fn Session.tell_of_spring(self) -> List<Text> {
+fn Session.tell_of_spring(self, take briefing: List<Text>) -> List<Text> {
   heading: List<Text> = ["", report.year_heading(@game)]
-  if @game.forest.year < @resume_year { heading } else { heading + report.briefing(@game) }
+  if @game.forest.year < @resume_year { heading } else { heading + briefing }
 }
 
 fn Session.ask_about_fire(self, news: fn(Fire) -> Text) -> List<Text> {
@@ -216,7 +220,8 @@ fn Session.tell_of_fire(edit self, index: Size) -> List<Text> {
 
   // The warden would want to think again after a loss.
   if fire.homes_lost() > 0 or forest.fatal_fire == index {
-    was_skipping = @standing is not none or @resume_year > forest.year + 1
+    next_prompt_year = if @game.phase is :spring { forest.year } else { forest.year + 1 }
+    was_skipping = @standing is not none or @resume_year > next_prompt_year
     if was_skipping and @game.phase is not :over(_) {
       summary.push("After that, you take things a year at a time again.")
     }
