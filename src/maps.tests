@@ -112,3 +112,8 @@ test "a fire's map shows the homes that it burned, and not a patch that was put 
   fire.douse(Spot { column: 22, row: 7 })
   expect fire_map(fire, none)[8].contains("^[*]. _ H")
 }
+
+test "a planned burn around the village isn't mapped as having begun at a home" {
+  lines = fire_map(lit(unburned(0), :planned, "w8-x13"), none)
+  expect not lines[8].contains("[H]") and lines[12].contains("[*]*")
+}
