@@ -117,3 +117,15 @@ test "a planned burn around the village isn't mapped as having begun at a home" 
   lines = fire_map(lit(unburned(0), :planned, "w8-x13"), none)
   expect not lines[8].contains("[H]") and lines[12].contains("[*]*")
 }
+
+test "a fire is mapped as having begun at one patch, which was lit" (seed: Int, a: Spot, b: Spot) {
+  land = Game.new(seed).forest.land
+  var rng = random.new(seed)
+  weather = Weather.for_planned_burn(:drought, edit rng)
+  var fire = Fire.light(1, :planned, land, weather, Area.between(a, b), edit rng)
+  if fire.burns.is_empty() { return }  // Such a burn is refused, and has no map.
+  fire.advance(edit rng)
+  lines = padded(fire_map(fire, none))
+  marked = grid.spots.filter(spot => lines[spot.row + 1][3 + 2 * spot.column] == '[')
+  expect marked is [spot] and fire.burns.get(spot)?.cause == :lit
+}
