@@ -94,7 +94,10 @@ pub fn fire_map(fire: Fire, old_tree: Spot?) -> List<Text> {
     ". burned on the ground",
     "# burned in the crowns",
   ]
-  draw(key + cover_key(), fire.origin.first, spot => {
+
+  // The corner of a planned burn's area may be a home or a rock, which wasn't lit.
+  first_lit = fire.burns.keys().first()
+  draw(key + cover_key(), first_lit, spot => {
     if fire.is_burning(spot) {
       return if fire.is_crowned(spot) { '!' } else { '*' }
     }
