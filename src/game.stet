@@ -47,6 +47,9 @@ pub type Game {
   // The fire that waits for a choice is this year's, in the forest as it stands.
   claim if @phase is :deciding(fire) { fire.year == @forest.year and fire.land == @forest.land }
 
+  // No crews have been sent to it.
+  claim if @phase is :deciding(fire) { fire.fought_from is none }
+
   // A year has one grant, and what's spent of it stays spent.
   claim every method {
     @forest.year > (old @forest).year
@@ -247,6 +250,11 @@ pub fn Game.respond(edit self, choice: Choice) -> Event {
       and @goodwill == goodwill.after_fire(old @goodwill, fire)
   }
 
+  // The log, and so the village, takes it for fought only if it was.
+  claim if result is not :alarm(_) {
+    @forest.fires.last() is some(fire) and (fire.fought_from is not none) == (choice == :fight)
+  }
+
   // Nothing that it had burned is forgotten, and it goes into the log only once it's out.
   claim if old @phase is :deciding(seen) {
     if @phase is :deciding(fire) {
@@ -271,6 +279,7 @@ pub fn Game.respond(edit self, choice: Choice) -> Event {
   if choice == :fight { fire.send_crews() }
   while not fire.is_out() {
     invariant is_later_state(fire, waiting)
+    invariant (fire.fought_from is not none) == (choice == :fight)
     invariant choice == :fight or fire.is_out() or every alarm: Alarm {
       if has_earned(fire, alarm) { known.has(alarm) }
     }

@@ -76,6 +76,11 @@ fn Session.obey(edit self, command: Command) -> List<Text> {
       or (command is :respond(_) and old @standing == choice)
   }
 
+  // An answer to one fire never becomes a standing one.
+  claim @standing is none
+    or @standing == old @standing
+    or (command is :next(_, standing) and @standing == standing)
+
   match command {
     :nothing => []
     :help => help_text.utf8_lossy().lines().map(line => "{line}")
