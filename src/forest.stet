@@ -73,6 +73,7 @@ pub fn Forest.record(edit self, take fire: Fire) {
   proved require fire.year == @year and fire.land == @land
 
   claim @fires == old @fires + [old fire]
+  claim @fires.last() is some(logged) and identical(logged, old fire)
 
   // The living tree records each fire that reaches it, and its old scars stay.
   claim @scars
@@ -102,7 +103,7 @@ pub fn Forest.record(edit self, take fire: Fire) {
 }
 
 // Only a crown fire takes the treetops. One on the ground can do no more than scorch them.
-spec fn is_left_by(flame: fire.Flame, was: Patch, now: Patch) -> Bool {
+pub spec fn is_left_by(flame: fire.Flame, was: Patch, now: Patch) -> Bool {
   now.ground == (if was.ground == :homes { :ruins } else { was.ground })
     and now.grass == 0
     and if flame != :surface {

@@ -98,6 +98,13 @@ pub fn Game.do_job(edit self, job: Job) -> Event {
       and every spot in job.spots((old @forest).land) { fire.burns.has(spot) }
   }
 
+  // It's lit only in the area that was ordered, and changes no patch that it didn't reach.
+  claim if succeeds and job.task == :burn {
+    @forest.fires.last() is some(fire) and fire.origin == job.area and is_just_after(@forest, fire)
+  }
+
+  claim job.task == :burn or @goodwill == old @goodwill
+
   // A burn gets this year's weather, so one in a drought is a gamble.
   claim before Weather.for_planned_burn(climate, _) { climate == (old @season).climate }
 
@@ -127,6 +134,7 @@ pub fn Game.do_job(edit self, job: Job) -> Event {
 
 fn planned_burn(forest: Forest, area: Area, climate: Climate, edit rng: Rng) -> Fire {
   claim before crews.fight(_, count) { count == 2 }
+  claim result.origin == area
   claim result.kind == :planned and result.year == forest.year and result.land == forest.land
   claim every spot: Spot {
     patch = forest.land.at(spot)
@@ -153,6 +161,11 @@ pub fn Game.advance(edit self) -> Event {
   claim (result == :struck) == (@phase is :deciding(_))
   claim if old @strikes_seen < (old @season).strikes.size {
     @strikes_seen == old @strikes_seen + 1 and (result is :struck | :fizzled(_))
+  }
+
+  // A strike changes neither the land nor the village's mind.
+  claim if result is :struck | :fizzled(_) {
+    @forest.land == (old @forest).land and @goodwill == old @goodwill
   }
 
   // Time alone never takes wood, young trees or crowns from the forest.
@@ -243,11 +256,15 @@ pub fn Game.respond(edit self, choice: Choice) -> Event {
 
   // The fire either waits for another choice, or goes into the log and is judged by the village.
   claim if result is :alarm(_) {
-    choice == :watch and @phase is :deciding(_) and identical(@forest, old @forest)
+    choice == :watch
+      and @phase is :deciding(_)
+      and identical(@forest, old @forest)
+      and @goodwill == old @goodwill
   } else {
     @forest.fires.size == (old @forest).fires.size + 1
       and @forest.fires.last() is some(fire)
       and @goodwill == goodwill.after_fire(old @goodwill, fire)
+      and is_just_after(@forest, fire)
   }
 
   // The log, and so the village, takes it for fought only if it was.
@@ -303,12 +320,24 @@ pub fn Game.abandon_fire(edit self) {
   require @phase is :deciding(_)
 
   claim @phase is not :deciding(_)
-  claim if old @phase is :deciding(seen) { @forest.fires == (old @forest).fires + [seen] }
+  claim if old @phase is :deciding(seen) {
+    @forest.fires == (old @forest).fires + [seen] and is_just_after(@forest, seen)
+  }
 
   :deciding(waiting) = @phase else panic("no fire is burning")
   fire = waiting
   @phase = :summer
   _ = @record(fire)
+}
+
+// What the fire didn't reach is as it was, and what it did is as its flames would leave it.
+spec fn is_just_after(now: Forest, fire: Fire) -> Bool {
+  (every spot: Spot {
+    fire.burns.has(spot) or now.land.at(spot) == fire.land.at(spot)
+  })
+    and every spot, burn in fire.burns {
+      forest.is_left_by(burn.flame, fire.land.at(spot), now.land.at(spot))
+    }
 }
 
 spec fn is_later_state(fire: Fire, earlier: Fire) -> Bool {
@@ -340,6 +369,9 @@ fn alarms(fire: Fire) -> List<Alarm> {
 fn Game.record(edit self, take fire: Fire) -> Event {
   proved require @phase is :spring | :summer
   proved require fire.year == @forest.year and fire.land == @forest.land
+
+  claim @forest.fires.last() is some(logged) and identical(logged, old fire)
+  claim is_just_after(@forest, old fire)
 
   // A fire ends the tenure only by leaving no home standing.
   claim @phase == if @forest.land.homes() == 0 { :over(:village_lost) } else { old @phase }
