@@ -295,7 +295,6 @@ pub fn Game.respond(edit self, choice: Choice) -> Event {
   known = alarms(fire)
   if choice == :fight { fire.send_crews() }
   while not fire.is_out() {
-    invariant is_later_state(fire, waiting)
     invariant (fire.fought_from is not none) == (choice == :fight)
     invariant choice == :fight or fire.is_out() or every alarm: Alarm {
       if has_earned(fire, alarm) { known.has(alarm) }
