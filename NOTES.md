@@ -3,6 +3,17 @@
 ## Open questions
 - SPEC.md doesn't mention saving, so there is none, and the game touches no files. A seed and the
   same commands replay a game exactly.
+- Should the lookout call more often? `help` says that it calls "if it gets worse", but each reason
+  is used once, and none is for reaching a home. So a watched fire that starts within 3 patches of
+  the village can burn homes with no call. It could also call when a fire is next to a home.
+- Should a loss hold up the spring's other standing burns? Today they're still lit after one has
+  burned homes, before the warden is asked. They could wait a year.
+- Should the warden be told when crews are let go? Today only the count in the prompt changes, and
+  they aren't hired back when the grant recovers.
+- Should the rivals stop at the very strike where a tenure ends? Today they serve out that year, so
+  after quitting during a fire, their columns may count strikes that the player never met.
+- Should goodwill fade all the way? Today winters stop moving the grant once it's within $9k of
+  $100k.
 
 ## Rules that must always hold
 1. Fire spreads only through fuel, or by windblown embers from a burning patch.
@@ -18,7 +29,7 @@
 - A fire enters the record when it's out, so until then only `map` shows it. If I quit first, it
   burns no further, and is recorded as far as it had come, as a watched fire.
 - The grant is $50k to $150k. A fire that's fought and held to 15 patches raises it, smoke and
-  burned homes lower it, and it drifts back toward $100k. Unspent money doesn't carry over.
+  burned homes lower it, and it drifts back to within $9k of $100k. Unspent money doesn't carry over.
 - A warden always has at least one crew. Crews stay on from year to year, are paid first, and are let
   go if the grant can't cover them. Fighting a fire costs nothing more.
 - Crews arrive after a fire's first day, and work nearest the village first. Once they're sent, they
@@ -34,6 +45,7 @@
   waits out a drought, but one that's ordered just once may go ahead.
 - A run of years (`next 10`) and its standing answer end together, and early if homes burn or the old
   tree dies. A standing answer also answers the lookout's calls.
+- A planned burn is lit all over its area at once, and its map marks just the first patch.
 - A village patch is five homes, and one patch is rebuilt every fifth year.
 - A planned burn scars the old tree like any other fire, and the fire that kills it leaves its last scar.
 - The two rivals serve out the year in which my tenure ends, unless I quit in spring. One who loses

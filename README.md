@@ -45,7 +45,10 @@ There's no saved game, but a seed and the same lines replay one exactly.
   Pines that count as open never torch by themselves, and no crew puts out a crown fire.
 - Each fire is worked out on the forest as it stands. It leaves the patches that it didn't reach
   exactly as they were, and where it stays on the ground, at least three quarters of the crowns.
-- A planned burn never lights a home directly, though it can spread to one.
+- A planned burn is lit only in the area that you ordered, and never at a home, though it can spread
+  to one.
+- No fire is forgotten. All that it burned goes into the log before the reckoning, even if you quit
+  while it's burning.
 
 **The forest**
 - Every scar in the old tree's record matches a fire that reached it that year. Each fire that
@@ -58,8 +61,9 @@ There's no saved game, but a seed and the same lines replay one exactly.
 
 **Money**
 - Wages and work never exceed the year's grant, and a year has only one grant. Fighting is free.
-- A job is paid for in full at the prices in `help`, or nothing happens. It's refused only if it has
-  nothing to do or you're short of money, and a burn reaches every patch that you paid for.
+- A job is paid for in full at the prices in `help`, or nothing happens. One that you order just
+  once, in spring, is refused only if it has nothing to do or you're short of money. A burn reaches
+  every patch that you paid for.
 - A fire that burns a home lowers the village's goodwill, if there's any left, and only one that's
   fought and held to 15 patches raises it. Each spring's grant is $50k plus that goodwill, after a
   winter that moves it at most a tenth of the way back to the middle. How much a fire changes it is
@@ -70,7 +74,7 @@ There's no saved game, but a seed and the same lines replay one exactly.
   standing answer. Reading what you type, and when a standing answer ends, are only tested.
 - A watched fire never burns on for a day within 3 patches of the village, in the crowns or in a
   gale, unless it had already come to that when you last chose to watch. A standing answer makes
-  that choice for you.
+  that choice for you. So a fire that you watch near the village can reach homes with no more calls.
 
 These proofs are about the game's state and stop short of what's printed. They don't say that the
 program can't crash. The compass directions, which pines count as open and which patches have fuel
