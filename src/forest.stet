@@ -73,6 +73,8 @@ pub fn Forest.record(edit self, take fire: Fire) {
   proved require fire.year == @year and fire.land == @land
 
   claim @fires == old @fires + [old fire]
+
+  // `==` ignores the order of a fire's burns, and callers' proofs need the very same fire.
   claim @fires.last() is some(logged) and identical(logged, old fire)
 
   // The living tree records each fire that reaches it, and its old scars stay.

@@ -103,6 +103,7 @@ pub fn Game.do_job(edit self, job: Job) -> Event {
     @forest.fires.last() is some(fire) and fire.origin == job.area and is_just_after(@forest, fire)
   }
 
+  // The village has no opinion of thinning.
   claim job.task == :burn or @goodwill == old @goodwill
 
   // A burn gets this year's weather, so one in a drought is a gamble.
@@ -339,6 +340,7 @@ spec fn is_just_after(now: Forest, fire: Fire) -> Bool {
     }
 }
 
+// It's the same fire, and still has each patch that it had burned.
 spec fn is_later_state(fire: Fire, earlier: Fire) -> Bool {
   fire.origin == earlier.origin
     and every spot, burn in earlier.burns { fire.burns.get(spot) == burn }
