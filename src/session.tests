@@ -23,6 +23,16 @@ test "a strike shows the map and the weather, and waits" {
     and session.game.forest.fires[0].fought_from == 0
 }
 
+test "the lookout calls when a watched fire gets next to the homes, in time to save them" {
+  var session = Session.new(433)
+  expect session.say("next").contains("Lightning strikes U10")
+  call = session.say("watch")
+  expect call.starts_with("\nThe lookout calls on day 2: the fire is at our doors!\n")
+  expect call.contains("[.]")
+    and call.ends_with("The fire is 1 patch from the village.\n> You have 2 crews. Fight or watch?")
+  expect session.say("fight").starts_with("Fire 1, at U10, fought from day 2: 2 patches.\n")
+}
+
 test "a standing answer is used for those years, and no longer" {
   var session = Session.new(7)
   expect not session.say("next 5 fight").contains("Fight or watch?")
