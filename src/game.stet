@@ -7,6 +7,7 @@ import ./fire { Fire }
 import ./forest { Forest }
 import ./goodwill { Goodwill }
 import ./grid { Area, Spot }
+import ./land { Land }
 import ./weather { Climate, Season, Strike, Weather, century }
 import ./work { Job, NothingToDo }
 
@@ -291,6 +292,23 @@ pub fn Game.respond(edit self, choice: Choice) -> Event {
       })
   }
 
+  // From its second day on, it never burns on in or next to a standing home, unless the warden
+  // chose to watch after it had come to that.
+  claim before Fire.advance(burning, _) {
+    choice == :fight
+      or not has_threatened_a_home(burning)
+      or (old @phase is :deciding(seen) and has_threatened_a_home(seen))
+  }
+
+  // Until that choice, only an ember or the strike's own flames can cost the warden a home.
+  claim if choice == :watch and old @phase is :deciding(seen) and not has_threatened_a_home(seen) {
+    if @phase is :deciding(fire) {
+      not has_crept_into_a_home(fire)
+    } else {
+      @forest.fires.last() is some(fire) and not has_crept_into_a_home(fire)
+    }
+  }
+
   :deciding(waiting) = @phase else panic("no fire is burning")
   var fire = waiting
   known = alarms(fire)
@@ -344,6 +362,27 @@ spec fn is_just_after(now: Forest, fire: Fire) -> Bool {
 spec fn is_later_state(fire: Fire, earlier: Fire) -> Bool {
   fire.origin == earlier.origin
     and every spot, burn in earlier.burns { fire.burns.get(spot) == burn }
+}
+
+// After the day of the strike, which is day 0, it has burned in or next to a home that it found
+// standing.
+spec fn has_threatened_a_home(fire: Fire) -> Bool {
+  any spot, burn in fire.burns { burn.day >= 1 and is_by_a_home(fire.land, spot) }
+}
+
+spec fn is_by_a_home(land: Land, spot: Spot) -> Bool {
+  any home: Spot {
+    land.at(home).ground == :homes
+      and -1 <= home.column - spot.column <= 1
+      and -1 <= home.row - spot.row <= 1
+  }
+}
+
+// A home has caught from flames next door, later than the strike's own could have reached it.
+spec fn has_crept_into_a_home(fire: Fire) -> Bool {
+  any spot, burn in fire.burns {
+    fire.land.at(spot).ground == :homes and burn.cause is :flames(_) and burn.day >= 2
+  }
 }
 
 // This is written from the rule, and shares nothing with `alarms`. Columns T to X of rows 5 to 14
