@@ -3,9 +3,6 @@
 ## Open questions
 - SPEC.md doesn't mention saving, so there is none, and the game touches no files. A seed and the
   same commands replay a game exactly.
-- Should the lookout call more often? `help` says that it calls "if it gets worse", but each reason
-  is used once, and none is for reaching a home. So a watched fire that starts within 3 patches of
-  the village can burn homes with no call. It could also call when a fire is next to a home.
 - Should a loss hold up the spring's other standing burns? Today they're still lit after one has
   burned homes, before the warden is asked. They could wait a year.
 - Should the warden be told when crews are let go? Today only the count in the prompt changes, and
@@ -23,6 +20,9 @@
 4. A fire that I put out leaves its fuel behind: what it didn't reach keeps all that it had.
 5. I never spend more than the year's budget, and an order that's refused costs me nothing.
 6. Every lightning fire is mine to fight or watch, unless I've said beforehand what to do.
+7. From day 2 on, a watched fire never burns on in or next to a standing home unless I've been asked
+   about that, or have given a standing answer.
+8. A call changes nothing by itself: if I watch again, the fire ends just as it would have.
 
 ## Other rules
 - A tenure ends after 100 years, when the last home burns, or on `quit`. The end of input just exits.
@@ -37,6 +37,10 @@
 - The lookout offers the choice again, once each, when a watched fire comes within 3 patches of the
   village, reaches the crowns or meets a gale. Two of those on one day make one call, and one
   that's already so at the strike makes none.
+- It also calls, once a fire, on the first day from day 2 on that a watched fire is in or next to a
+  standing home, corners included, even if the strike was. That call stands for any other reason
+  that arises that day. Burned homes don't count until they're rebuilt, and a fire that's out brings
+  no call.
 - Lightning never strikes the village. A strike on a patch with no fuel needs no choice.
 - An ember flies 2 patches in a breeze, up to 3 in a strong wind and up to 4 in a gale.
 - The rain's date is known, but only today's wind is. Droughts grow more common over the century.

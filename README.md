@@ -32,6 +32,15 @@ Some things that a warden learns:
 - Homes catch from wood and young trees beside them, from crown fires, and from embers.
 - Planned burns are dear. Lightning in mild weather clears the same fuel for nothing.
 
+The lookout asks again when a watched fire nears the village, reaches the crowns or meets a gale. It
+also calls, once a fire, on the first day from day 2 on that the fire is burning in a standing home
+or next to one:
+
+    The lookout calls on day 2: the fire is at our doors!
+
+That call can come too late, since an ember may land on a home with no fire beside it, and a strike
+next to a home may have lit it by day 2. A fire that's out brings no call.
+
 There's no saved game, but a seed and the same lines replay one exactly.
 
 ## What's proved
@@ -74,7 +83,10 @@ There's no saved game, but a seed and the same lines replay one exactly.
   standing answer. Reading what you type, and when a standing answer ends, are only tested.
 - A watched fire never burns on for a day within 3 patches of the village, in the crowns or in a
   gale, unless it had already come to that when you last chose to watch. A standing answer makes
-  that choice for you. So a fire that you watch near the village can reach homes with no more calls.
+  that choice for you.
+- From day 2 on, a watched fire never burns on in or next to a standing home until the lookout has
+  called about just that, and you or your standing answer chose to watch. Up to that call, flames
+  from next door take no home later than day 2, though an ember may.
 
 These proofs are about the game's state and stop short of what's printed. They don't say that the
 program can't crash. The compass directions, which pines count as open and which patches have fuel
@@ -85,7 +97,7 @@ checked by tests.
 waits for one, and that crews put out only what's burning.
 
 **Only tested:** that fires do spread and crown, and how readily; how much a crew does in a day;
-standing orders and rebuilding; that the lookout makes no needless call; that a loss ends a run of
-years; that the maps, summaries, `look` and the tree's story show what happened; the verdict and the
-reckoning; and the balance, which is that fighting everything costs the forest, watching everything
-costs homes, and planned burns save both.
+standing orders and rebuilding; that the lookout makes no needless call, and that a call doesn't
+change how a watched fire ends; that a loss ends a run of years; that the maps, summaries, `look` and
+the tree's story show what happened; the verdict and the reckoning; and the balance, which is that
+fighting everything costs the forest, watching everything costs homes, and planned burns save both.

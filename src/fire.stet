@@ -182,11 +182,15 @@ pub fn Fire.douse(edit self, spot: Spot) {
 
 // Lets the fire burn for a day.
 pub fn Fire.advance(edit self, edit rng: Rng) {
+  // Whatever catches does so on the new day.
+  claim every spot, burn in @burns { (old @burns).has(spot) or burn.day == @day }
+
   wind = @wind() else return
   sources = @front()
   @day += 1
   for source in sources {
     invariant every spot in sources { burned_on(self, spot, @day - 1) }
+    invariant every spot, burn in @burns { (old @burns).has(spot) or burn.day == @day }
 
     for direction in Direction.all { @send_flames(source, direction, wind, edit rng) }
 

@@ -7,7 +7,7 @@ import ./fire { Fire }
 import ./forest { Forest }
 import ./goodwill { Goodwill }
 import ./grid { Area, Spot }
-import ./land { Land }
+import ./land { is_by_a_home }
 import ./weather { Climate, Season, Strike, Weather, century }
 import ./work { Job, NothingToDo }
 
@@ -15,8 +15,9 @@ const burn_crews = 2  // They come with a planned burn, and put out what gets ov
 
 pub type Choice = fight | watch
 
-// A reason for the lookout to call about a fire that's being watched.
-pub type Alarm = near_village | crowning | gale
+// A reason for the lookout to call about a fire that's being watched. Of those that arise on one
+// day, the call names the first.
+pub type Alarm = at_our_doors | near_village | crowning | gale
 
 pub type Ending = served | village_lost
 
@@ -300,7 +301,13 @@ pub fn Game.respond(edit self, choice: Choice) -> Event {
       or (old @phase is :deciding(seen) and has_threatened_a_home(seen))
   }
 
-  // Until that choice, only an ember or the strike's own flames can cost the warden a home.
+  // On the day that it comes to that, the call says so, whatever else has happened.
+  claim if old @phase is :deciding(seen) and @phase is :deciding(fire) {
+    (result == :alarm(:at_our_doors))
+      == (has_threatened_a_home(fire) and not has_threatened_a_home(seen))
+  }
+
+  // Until that call, only an ember or the strike's own flames can cost the warden a home.
   claim if choice == :watch and old @phase is :deciding(seen) and not has_threatened_a_home(seen) {
     if @phase is :deciding(fire) {
       not has_crept_into_a_home(fire)
@@ -315,12 +322,15 @@ pub fn Game.respond(edit self, choice: Choice) -> Event {
   if choice == :fight { fire.send_crews() }
   while not fire.is_out() {
     invariant (fire.fought_from is not none) == (choice == :fight)
+    invariant choice == :fight or has_threatened_a_home(waiting) or not has_crept_into_a_home(fire)
     invariant choice == :fight or fire.is_out() or every alarm: Alarm {
       if has_earned(fire, alarm) { known.has(alarm) }
     }
 
     if choice == :fight { crews.fight(edit fire, @budget.crews) }
+    spec yesterday = fire
     fire.advance(edit @rng)
+    proof flames_threaten_first(yesterday, fire)
     if choice == :watch and alarms(fire).first_where(alarm => not known.has(alarm)) is some(alarm) {
       if not fire.is_out() {
         @phase = :deciding(fire)
@@ -370,14 +380,6 @@ spec fn has_threatened_a_home(fire: Fire) -> Bool {
   any spot, burn in fire.burns { burn.day >= 1 and is_by_a_home(fire.land, spot) }
 }
 
-spec fn is_by_a_home(land: Land, spot: Spot) -> Bool {
-  any home: Spot {
-    land.at(home).ground == :homes
-      and -1 <= home.column - spot.column <= 1
-      and -1 <= home.row - spot.row <= 1
-  }
-}
-
 // A home has caught from flames next door, later than the strike's own could have reached it.
 spec fn has_crept_into_a_home(fire: Fire) -> Bool {
   any spot, burn in fire.burns {
@@ -385,10 +387,20 @@ spec fn has_crept_into_a_home(fire: Fire) -> Bool {
   }
 }
 
+// Flames that take a home were beside it the day before.
+proof fn flames_threaten_first(yesterday: Fire, today: Fire) {
+  require today.land == yesterday.land
+  require every spot, burn in yesterday.burns { today.burns.get(spot) == burn }
+  require every spot, burn in today.burns { yesterday.burns.has(spot) or burn.day == today.day }
+
+  claim if has_crept_into_a_home(today) { has_threatened_a_home(yesterday) }
+}
+
 // This is written from the rule, and shares nothing with `alarms`. Columns T to X of rows 5 to 14
 // are within 3 patches of the village.
 spec fn has_earned(fire: Fire, alarm: Alarm) -> Bool {
   match alarm {
+    :at_our_doors => has_threatened_a_home(fire)
     :near_village => any spot, _ in fire.burns { spot.column >= 19 and spot.row >= 4 }
     :crowning => any _, burn in fire.burns { burn.flame != :surface }
     :gale => any day, wind in fire.weather.winds { day <= fire.day and wind.strength == :gale }
@@ -400,6 +412,7 @@ fn alarms(fire: Fire) -> List<Alarm> {
   claim every alarm: Alarm { result.has(alarm) == has_earned(fire, alarm) }
 
   Alarm.all.filter(alarm => match alarm {
+    :at_our_doors => fire.burns.any((spot, burn) => burn.day > 0 and fire.land.has_home_near(spot))
     :near_village => fire.burns.any((spot, _) => grid.distance_to_village(spot) <= 3)
     :crowning => fire.crowned_count() > 0
     :gale => fire.weather.winds.first_items(fire.day + 1).any(wind => wind.strength == :gale)

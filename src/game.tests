@@ -1,5 +1,6 @@
 import ./budget { Shortfall }
 import ./patch { Patch }
+import ./samples
 
 fn played(seed: Int, year: Int, choice: Choice) -> Game {
   var game = Game.new(seed)
@@ -48,8 +49,14 @@ test "every strike on fuel waits for a choice, and the lookout never repeats an 
 // log.
 fn calls_owed(fire: Fire) -> List<(Int, Alarm)> {
   var calls = List<(Int, Alarm)>(), known = Set<Alarm>()
+  homes = grid.village.filter(spot => fire.land.at(spot).ground == :homes)
   for day in 0..fire.day {
     var today = List<Alarm>()
+    front = fire.burns.keys().filter(spot => fire.burns[spot].day == day)
+    if day > 0 and front.any(spot => homes.any(home => home.distance_to(spot) <= 1)) {
+      today.push(:at_our_doors)
+    }
+
     if fire.burns.any((spot, burn) => burn.day == day and area("t5-x14").has(spot)) {
       today.push(:near_village)
     }
@@ -71,7 +78,7 @@ fn calls_owed(fire: Fire) -> List<(Int, Alarm)> {
   calls
 }
 
-test "the lookout calls on just the days that a watched fire nears the village, crowns or meets a gale" {
+test "the lookout calls on just the days that a watched fire reaches the homes, nears the village, crowns or meets a gale" {
   var kinds = Set<Alarm>()
   for seed in 0..12 {
     // Thirty years of fighting leave a forest that can crown.
@@ -91,6 +98,39 @@ test "the lookout calls on just the days that a watched fire nears the village, 
   }
 
   expect kinds == Set.of(Alarm.all)
+}
+
+test "burned homes bring no call until they're rebuilt" {
+  var forest = samples.unburned(0)
+  forest.record(samples.lit(forest, :lightning, "w8-x9"))
+  expect not is_at_our_doors(forest, "v8") and is_at_our_doors(forest, "v9")
+  samples.wait(edit forest, 5)
+  expect forest.land.at(area("w8").first).ground == :homes and is_at_our_doors(forest, "v8")
+}
+
+// Of a fire that has come from U8 to this patch alone, on its second day.
+fn is_at_our_doors(forest: Forest, name: Str) -> Bool {
+  spot = area(name).first
+  fire = samples.fierce(forest, :lightning, "u8", days: 1, fire => fire.front() == [spot])
+  alarms(fire).has(:at_our_doors)
+}
+
+test "a fire that's watched through its calls ends just as if there had been none" {
+  var game = played(each(0..6), each(1, 30), :fight), calls = 0
+  while game.forest.year < 60 and game.phase is not :over(_) {
+    _ = game.advance()
+    :deciding(struck) = game.phase else continue
+    var left_alone = copy struck, rng = copy game.rng
+    while not left_alone.is_out() { left_alone.advance(edit rng) }
+    while game.respond(:watch) is :alarm(_) { calls += 1 }
+    expect game.forest.fires.last() == left_alone
+
+    // The fires to come are the same too.
+    var kept = copy game.rng
+    expect kept.float() == rng.float()
+  }
+
+  expect calls > 0
 }
 
 test "the village pays more to a warden who puts fires out" {

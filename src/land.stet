@@ -1,6 +1,6 @@
 // The whole mountain, and how a new one is laid out.
 import random { Rng }
-import ./grid { Spot, distance_to_nearest, village }
+import ./grid { Direction, Spot, distance_to_nearest, village }
 import ./patch { Patch, homes_per_patch }
 import ./weather { Climate }
 
@@ -17,6 +17,22 @@ pub fn Land.count(self, matches: fn(Patch) -> Bool) -> Int {
 }
 
 pub fn Land.homes(self) -> Int { homes_per_patch * @count(patch => patch.ground == :homes) }
+
+// Whether a home stands on this patch, or on one of the eight around it.
+pub fn Land.has_home_near(self, spot: Spot) -> Bool {
+  claim result == is_by_a_home(self, spot)
+
+  @at(spot).ground == :homes
+    or Direction.all.any(way => spot.moved(way) is some(near) and @at(near).ground == :homes)
+}
+
+pub spec fn is_by_a_home(land: Land, spot: Spot) -> Bool {
+  any home: Spot {
+    land.at(home).ground == :homes
+      and -1 <= home.column - spot.column <= 1
+      and -1 <= home.row - spot.row <= 1
+  }
+}
 
 // A year's growth. Pine seed doesn't travel far, so the middle of a large burn stays bare for long.
 pub fn Land.grow(edit self, climate: Climate, edit rng: Rng) {

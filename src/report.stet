@@ -113,6 +113,7 @@ pub fn fizzle(spot: Spot) -> Text {
 
 pub fn alarm(reason: Alarm, fire: Fire) -> Text {
   news = match reason {
+    :at_our_doors => "the fire is at our doors"
     :near_village => "the fire is closing on the village"
     :crowning => "the fire has climbed into the crowns"
     :gale => "a gale is rising"

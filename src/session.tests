@@ -33,6 +33,28 @@ test "the lookout calls when a watched fire gets next to the homes, in time to s
   expect session.say("fight").starts_with("Fire 1, at U10, fought from day 2: 2 patches.\n")
 }
 
+test "a fire at our doors brings one call, and none under a standing answer" {
+  var asked = at_first_strike(433), standing = Session.new(433)
+  _ = asked.say("watch")
+  for text in [asked.say("watch"), standing.say("next 1 watch")] {
+    expect text.contains("Fire 1, at U10, watched: 29 patches. 15 HOMES BURNED.")
+    expect not text.contains("The lookout calls")
+  }
+}
+
+test "a strike that's already next to a home doesn't use up the call" {
+  var session = Session.new(39)
+  expect session.say("next").contains("Lightning strikes V10")
+  expect session.say("watch").contains("The lookout calls on day 2: the fire is at our doors!")
+  expect session.say("fight").starts_with("Fire 1, at V10, fought from day 2: 3 patches.\n")
+}
+
+test "a fire that leaps from afar to our doors brings that call, which uses up the other" {
+  var session = at_first_strike(111)
+  expect session.say("watch").starts_with("\nThe lookout calls on day 4: the fire is at our doors!")
+  expect not session.say("watch").contains("closing on the village")
+}
+
 test "a standing answer is used for those years, and no longer" {
   var session = Session.new(7)
   expect not session.say("next 5 fight").contains("Fight or watch?")
@@ -143,7 +165,7 @@ test "a fire that has reached the old tree scars it, even if the warden quits" {
 
 test "homes that have burned are in the reckoning, even if the warden quits during their fire" {
   var session = Session.new(9)
-  for line in ["next 45 fight", "next 100", "watch"] { _ = session.say(line) }
+  for line in ["next 45 fight", "next 100", "watch", "watch"] { _ = session.say(line) }
   expect session.game.forest.fires.sum(fire => fire.homes_lost()) == 5
   expect session.game.phase is :deciding(fire) and fire.homes_lost() == 10
   expect session.say("quit").words().list().join(" ").contains("Homes burned 15 ")
