@@ -1,16 +1,7 @@
 # Notes
 
 ## Open questions
-- SPEC.md doesn't mention saving, so there is none, and the game touches no files. A seed and the
-  same commands replay a game exactly.
-- Should a loss hold up the spring's other standing burns? Today they're still lit after one has
-  burned homes, before the warden is asked. They could wait a year.
-- Should the warden be told when crews are let go? Today only the count in the prompt changes, and
-  they aren't hired back when the grant recovers.
-- Should the rivals stop at the very strike where a tenure ends? Today they serve out that year, so
-  after quitting during a fire, their columns may count strikes that the player never met.
-- Should goodwill fade all the way? Today winters stop moving the grant once it's within $9k of
-  $100k.
+There are none.
 
 ## Rules that must always hold
 1. Fire spreads only through fuel, or by windblown embers from a burning patch.
@@ -23,6 +14,8 @@
 7. From day 2 on, a watched fire never burns on in or next to a standing home unless I've been asked
    about that, or have given a standing answer.
 8. A call changes nothing by itself: if I watch again, the fire ends just as it would have.
+9. No standing order lights a burn on its own in a spring when one has already burned homes or killed
+   the old tree.
 
 ## Other rules
 - A tenure ends after 100 years, when the last home burns, or on `quit`. The end of input just exits.
@@ -32,6 +25,8 @@
   burned homes lower it, and it drifts back to within $9k of $100k. Unspent money doesn't carry over.
 - A warden always has at least one crew. Crews stay on from year to year, are paid first, and are let
   go if the grant can't cover them. Fighting a fire costs nothing more.
+- When crews are let go, I'm told after the year's heading and any briefing, and before the standing
+  orders' lines. That doesn't stop a run of years, and they aren't hired back by themselves.
 - Crews arrive after a fire's first day, and work nearest the village first. Once they're sent, they
   stay until it's out.
 - The lookout offers the choice again, once each, when a watched fire comes within 3 patches of the
@@ -47,6 +42,9 @@
 - A job pays only for the patches that it would change. A planned burn brings its own two crews.
 - A standing order that's short of money waits, and the longest overdue goes first. A standing burn
   waits out a drought, but one that's ordered just once may go ahead.
+- Once a standing burn has burned homes or killed the old tree, that spring's other standing burns
+  wait, whatever they would cost, and stay overdue. Standing thinning goes ahead, and so does any
+  burn that I then order at the prompt.
 - A run of years (`next 10`) and its standing answer end together, and early if homes burn or the old
   tree dies. A standing answer also answers the lookout's calls.
 - A planned burn is lit all over its area at once, and its map marks just the first patch.
