@@ -62,6 +62,19 @@ pub fn Forest.generate(edit rng: Rng) -> Forest {
 
 pub fn Forest.is_tree_alive(self) -> Bool { @fatal_fire is none }
 
+// Whether the fire at this position in the log burned homes or killed the old tree.
+pub fn Forest.is_loss(self, index: Size) -> Bool {
+  claim result == not is_harmless(self, index)
+
+  @fires[index].homes_lost() > 0 or @fatal_fire == index
+}
+
+pub spec fn is_harmless(forest: Forest, index: Int) -> Bool {
+  forest.fatal_fire != index
+    and forest.fires.get(index) is some(fire)
+    and every spot, _ in fire.burns { fire.land.at(spot).ground != :homes }
+}
+
 // The position in the log of the last fire that reached this spot.
 pub fn Forest.last_fire_at(self, spot: Spot) -> Size? {
   @fires.find_last_where(fire => fire.burns.has(spot))

@@ -1,5 +1,6 @@
 // Standing orders: jobs that come around again every so many years.
 import ./budget { Shortfall }
+import ./forest { is_harmless }
 import ./game { Event, Game }
 import ./weather { Years }
 import ./work { Job, NothingToDo }
@@ -11,6 +12,7 @@ pub type Outcome =
   | not_needed(Job)
   | waits_for_money(Job, Shortfall)
   | waits_for_rain(Job)
+  | waits_after_loss(Job)
 
 pub type Orders { pub readonly list: List<Order> = [] }
 
@@ -32,17 +34,46 @@ pub fn Orders.cancel(edit self, number: Int) -> Order? {
 
 // Tries each order that's due. The one that has waited longest has first call on the money.
 pub fn Orders.carry_out(edit self, edit game: Game) -> List<Outcome> {
-  var outcomes = List<Outcome>()
+  // No fire is lit after one that has burned a home or killed the old tree.
+  claim every index in (old game).forest.fires.size..game.forest.fires.size - 1 {
+    is_harmless(game.forest, index)
+  }
+
+  var outcomes = List<Outcome>(), has_lost = false
   for at in List.filled_by(@list.size, at => at).sorted_by(at => @list[at].due) {
+    invariant every index in (old game).forest.fires.size..game.forest.fires.size {
+      is_harmless(game.forest, index) or (has_lost and index == game.forest.fires.size - 1)
+    }
+
     // A burn that escapes can end the game.
     if @list[at].due > game.forest.year or game.phase is not :spring { break }
-    outcomes.push(@list[at].attempt(edit game))
+    outcome = if has_lost and @list[at].job.task == :burn {
+      Outcome.waits_after_loss(@list[at].job)
+    } else {
+      @list[at].attempt(edit game)
+    }
+
+    if outcome is :done(:fire_out(index)) and game.forest.is_loss(index) { has_lost = true }
+    outcomes.push(outcome)
   }
 
   outcomes
 }
 
 fn Order.attempt(edit self, edit game: Game) -> Outcome {
+  // It reports the one fire that it may light, and leaves the earlier ones as they were.
+  claim if result is :done(:fire_out(index)) {
+    (old @job).task == :burn
+      and index == (old game).forest.fires.size
+      and game.forest.fires.size == index + 1
+  } else {
+    game.forest.fires.size == (old game).forest.fires.size
+  }
+
+  claim every index: Size {
+    if is_harmless((old game).forest, index) { is_harmless(game.forest, index) }
+  }
+
   // Only the warden in person may gamble on a burn in a drought.
   if @job.task == :burn and game.season.climate == :drought { return :waits_for_rain(@job) }
   outcome = Outcome.done(game.do_job(@job)) catch failure {

@@ -63,6 +63,54 @@ test "a drought holds up a standing burn, but not thinning or a burn that's orde
   expect game.do_job(job(:burn, "m8")) is :fire_out(_)
 }
 
+test "after a loss, and only then, each burn that's due waits at no cost, whatever it would cost" {
+  set_time_limit(120s)
+  var homes = 0, trees = 0
+  for seed in 125..145 {
+    // After fifty years of fighting, a burn often takes a home. Seed 140's kills the old tree.
+    var game = Game.new(seed)
+    game.play_until(50, :fight)
+    if game.phase is not :spring or game.season.climate == :drought { continue }
+
+    // The last three burns are affordable, too dear and not needed.
+    jobs = [
+      job(:burn, "n5-p7"),
+      job(:burn, "v8-v11"),
+      job(:thin, "k3"),
+      job(:burn, "c10"),
+      job(:burn, "a1-x14"),
+      job(:burn, "x9"),
+    ]
+    var orders = Orders { list: jobs.map(each => Order { job: each, interval: 5, due: 50 }) }
+    was = game
+    outcomes = orders.carry_out(edit game)
+    if game.phase is :over(_) { continue }
+
+    var has_lost = false
+    for at, each in jobs {
+      is_held = has_lost and each.task == :burn
+      expect (outcomes[at] == :waits_after_loss(each)) == is_held
+      if is_held { expect orders.list[at].due == 50 }
+      :done(:fire_out(index)) = outcomes[at] else continue
+      if game.forest.fires[index].homes_lost() > 0 {
+        has_lost = true
+        homes += 1
+      } else if game.forest.fatal_fire == index {
+        has_lost = true
+        trees += 1
+      }
+    }
+
+    // It all comes out as if the orders that waited had never been given.
+    var rest = Orders { list: orders.list.filter(order => order.due > 50) }, without = copy was
+    for edit order in rest.list { order.due = 50 }
+    _ = rest.carry_out(edit without)
+    expect game.budget == without.budget and game.forest == without.forest
+  }
+
+  expect homes > 0 and trees > 0
+}
+
 // These hold the game's balance in place, over twenty mountains.
 data Losses { homes: Int = 0, crowns: Int = 0, early_crowns: Int = 0, old_trees: Int = 0 }
 

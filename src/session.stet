@@ -202,6 +202,7 @@ fn Session.tell_of_order(edit self, outcome: Outcome) -> List<Text> {
     :not_needed(job) => ["There's no need to {job.name()} this time."]
     :waits_for_money(job, short) => [report.order_shortfall(job, short)]
     :waits_for_rain(job) => ["The order to {job.name()} waits for the drought to end."]
+    :waits_after_loss(job) => ["The order to {job.name()} waits, after that loss."]
   }
 }
 
@@ -224,7 +225,7 @@ fn Session.tell_of_fire(edit self, index: Size) -> List<Text> {
   var summary = report.paragraph(report.fire_summary(forest, index))
 
   // The warden would want to think again after a loss.
-  if fire.homes_lost() > 0 or forest.fatal_fire == index {
+  if forest.is_loss(index) {
     next_prompt_year = if @game.phase is :spring { forest.year } else { forest.year + 1 }
     was_skipping = @standing is not none or @resume_year > next_prompt_year
     if was_skipping and @game.phase is not :over(_) {

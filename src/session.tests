@@ -200,6 +200,35 @@ test "homes that a standing burn takes end a run of years too" {
   expect cases > 0
 }
 
+// Seed 168 in 1917, when the first of its standing orders has just burned homes.
+fn after_a_standing_loss(later_orders: [Text]) -> (Session, Text) {
+  var session = Session.new(168)
+  _ = session.say("burn V7-V12 every 6")
+  for line in later_orders { _ = session.say(line) }
+  text = session.say("next 20 fight")
+  (session, text)
+}
+
+test "a standing burn's loss holds up the other burns for a year, but not the thinning" {
+  (stopped, text) = after_a_standing_loss(["burn C10-D11 every 6", "thin K3 every 6"])
+  expect text.ends_with("""
+    Fire 7, at V7-V12, a planned burn: 8 patches. 5 HOMES BURNED.
+    After that, you take things a year at a time again.
+    The order to burn C10-D11 waits, after that loss.
+    Thinned 1 patch at K3.
+    > $53k to spend, and 2 crews paid. Thin, burn, crews or next?
+    """)
+
+  var session = copy stopped
+  expect session.say("orders").contains("2. burn C10-D11 every 6: overdue, and $18k as it stands")
+  expect session.say("next 1 fight").contains("Fire 10, at C10-D11, a planned burn: 5 patches.")
+}
+
+test "a burn that's ordered at the prompt goes ahead after a loss, standing or not" {
+  var session = after_a_standing_loss(["burn C10-D11 every 6"]).0
+  expect session.say(each("burn C10-D11", "burn C10-D11 every 6")).starts_with("Fire 8, at C10-D11")
+}
+
 // Says this, and fights each fire that it's asked about, until the next spring's prompt.
 fn Session.say_and_fight(edit self, line: Str) -> Text {
   var text = @say(line)
