@@ -70,6 +70,8 @@ There's no saved game, but a seed and the same lines replay one exactly.
 
 **Money**
 - Wages and work never exceed the year's grant, and a year has only one grant. Fighting is free.
+- A new year keeps as many of your crews as its grant can pay, and hires none. That you're told when
+  some are let go is only tested.
 - A job is paid for in full at the prices in `help`, or nothing happens. One that you order just
   once, in spring, is refused only if it has nothing to do or you're short of money. A burn reaches
   every patch that you paid for.

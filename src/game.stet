@@ -32,8 +32,8 @@ pub type Event =
   | struck
   | alarm(Alarm)
   | thinned(area: Area, count: Size)
-  | fire_out(index: Size)  // its position in the forest's log
-  | new_year
+  | fire_out(index: Size)          // its position in the forest's log
+  | new_year(crews_before: Crews)  // the new grant may not pay for them all
   | ended
 
 pub type Game {
@@ -186,7 +186,7 @@ pub fn Game.advance(edit self) -> Event {
   claim before Forest.close_year(_, climate, _) { climate == (old @season).climate }
 
   // Each year's end adds to the fallen wood under the pines, until that layer is full.
-  claim if result is :new_year | :ended {
+  claim if result is :new_year(_) | :ended {
     every spot: Spot {
       (was, now) = ((old @forest).land.at(spot), @forest.land.at(spot))
       if was.ground == :soil and was.crowns + was.young >= 50 {
@@ -196,7 +196,7 @@ pub fn Game.advance(edit self) -> Event {
   }
 
   // The storms are the seed's, whatever the warden has done, and each fire starts where one struck.
-  claim if result == :new_year {
+  claim if result is :new_year(_) {
     @season == Season.of(@seed, @forest.year) and @strikes_seen == 0
   }
 
@@ -208,10 +208,18 @@ pub fn Game.advance(edit self) -> Event {
   }
 
   // Each spring's grant comes from the goodwill that's left after the winter.
-  claim if result == :new_year {
+  claim if result is :new_year(_) {
     @goodwill == goodwill.after_winter(old @goodwill)
       and @budget.grant == 50 + @goodwill
       and @budget.spent == 0
+  }
+
+  // Only a new year lets crews go, and only those that its grant can't pay.
+  claim if result is :new_year(crews_before) {
+    crews_before == (old @budget).crews
+      and Int(@budget.crews) == min(Int(crews_before), @budget.grant / 15)
+  } else {
+    @budget.crews == (old @budget).crews
   }
 
   strike = @season.strikes.get(@strikes_seen) else return @close_year()
@@ -240,11 +248,12 @@ fn Game.close_year(edit self) -> Event {
   }
 
   @goodwill = goodwill.after_winter(@goodwill)
-  @budget = Budget.new(goodwill.grant(@goodwill), @budget.crews)
+  crews_before = @budget.crews
+  @budget = Budget.new(goodwill.grant(@goodwill), crews_before)
   @season = Season.of(@seed, @forest.year)
   @strikes_seen = 0
   @phase = :spring
-  :new_year
+  :new_year(crews_before)
 }
 
 // Fights the fire until it's out, or watches it until it's out or there's a new alarm.

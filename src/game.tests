@@ -38,7 +38,7 @@ test "every strike on fuel waits for a choice, and the lookout never repeats an 
       heard.push(alarm)
     }
 
-    if event is :new_year {
+    if event is :new_year(_) {
       expect strikes == Season.of(game.seed, game.forest.year - 1).strikes.size
       strikes = 0
     }

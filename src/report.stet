@@ -42,6 +42,10 @@ pub fn money(thousands: Int) -> Text { "${thousands}k" }
 
 pub fn crews(count: Int) -> Text { count.with_noun("crew", "crews") }
 
+pub fn layoff(before: Int, kept: Int) -> Text {
+  "The grant can't pay {crews(before)}, so you're down to {kept}."
+}
+
 pub fn shortfall(short: Shortfall) -> Text {
   "That costs {money(short.cost)}, and you have {money(short.left)} left this year."
 }

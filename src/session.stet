@@ -1,5 +1,5 @@
 // The conversation: takes a line from the player, and returns the lines to print.
-import ./budget { Shortfall }
+import ./budget { Crews, Shortfall }
 import ./command { Command, Mistake }
 import ./ending
 import ./fire { Fire }
@@ -181,17 +181,19 @@ fn Session.tell(edit self, event: Event) -> List<Text> {
     :alarm(reason) => @ask_about_fire(fire => report.alarm(reason, fire))
     :thinned(area, count) => ["Thinned {report.patches(count)} at {area.name()}."]
     :fire_out(index) => @tell_of_fire(index)
-    :new_year => @begin_year()
+    :new_year(crews_before) => @begin_year(crews_before)
     :ended => []
   }
 }
 
-fn Session.begin_year(edit self) -> List<Text> {
+fn Session.begin_year(edit self, crews_before: Crews) -> List<Text> {
   if @game.forest.year >= @resume_year { @stop_skipping() }
 
   // The briefing is from before the work, but only the work shows whether the run ends here.
   briefing = report.briefing(@game)
   var lines = List<Text>()
+  crews = @game.budget.crews
+  if crews < crews_before { lines.push(report.layoff(crews_before, crews)) }
   for outcome in @orders.carry_out(edit @game) { lines += @tell_of_order(outcome) }
   @tell_of_spring(briefing) + lines
 }

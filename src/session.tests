@@ -90,6 +90,51 @@ test "crews are paid from the budget, and stay on from year to year" {
   expect session.say("next 3 fight").contains("4 crews paid")
 }
 
+test "a run of years says when crews are let go, goes on, and doesn't hire them back" {
+  var session = Session.new(93)
+  _ = session.say("crews 6")
+  text = session.say("next 3 watch")
+  expect text.contains("=\nThe grant can't pay 6 crews, so you're down to 5.\nFire 3, at N13")
+  expect text.count("can't pay") == 1 and text.contains("grants you $90k.")
+  expect text.ends_with("> $15k to spend, and 5 crews paid. Thin, burn, crews or next?")
+}
+
+test "crews that are let go are told of between the briefing and the standing orders" {
+  var session = Session.new(93)
+  for line in ["crews 6", "thin X14 every 2"] { _ = session.say(line) }
+  expect session.say("next 2 watch").ends_with("""
+    Pines: 277 open, 2 crowded, 0 choked.
+    The grant can't pay 6 crews, so you're down to 5.
+    There's no need to thin X14 this time.
+    > $14k to spend, and 5 crews paid. Thin, burn, crews or next?
+    """)
+  expect session.say("crews 1") == "> $74k to spend, and 1 crew paid. Thin, burn, crews or next?"
+}
+
+test "the warden is told in each spring that loses crews, and in no other" {
+  set_time_limit(120s)
+  var most_let_go = 0
+  for seed in 0..20 {
+    var session = Session.new(seed)
+    while session.game.forest.year < 40 and session.game.phase is not :over(_) {
+      _ = session.say("crews {session.game.budget.grant / 15}")
+      before = session.game.budget.crews
+      text = session.say_and_fight("next 1 watch")
+      kept = session.game.budget.crews
+      expect text.lines().filter(line => line.contains("can't pay")).join("")
+        == if kept == before {
+          ""
+        } else {
+          "The grant can't pay {before} crews, so you're down to {kept}."
+        }
+
+      most_let_go = max(most_let_go, Int(before - kept))
+    }
+  }
+
+  expect most_let_go > 1
+}
+
 test "a standing order is carried out in the springs that are skipped" {
   var session = Session.new(7)
   expect session.say("thin q14-s14 every 12").starts_with("Thinned 3 patches at Q14-S14.")
