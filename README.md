@@ -90,8 +90,8 @@ There's no saved game, but a seed and the same lines replay one exactly.
   called about just that, and you or your standing answer chose to watch. Up to that call, flames
   from next door take no home later than day 2, though an ember may.
 - When a spring's standing orders are carried out, none lights a burn after one has burned a home or
-  killed the old tree. That they're carried out just once a spring, and that a burn which waits costs
-  nothing and stays overdue, are only tested.
+  killed the old tree. That they're carried out just once a spring, and that a burn which waits
+  costs nothing and stays overdue, are only tested.
 
 These proofs are about the game's state and stop short of what's printed. They don't say that the
 program can't crash. The compass directions, which pines count as open and which patches have fuel
@@ -101,8 +101,9 @@ checked by tests.
 **Checked as it runs:** that work is done only in spring, that a choice is made only while a fire
 waits for one, and that crews put out only what's burning.
 
-**Only tested:** that fires do spread and crown, and how readily; how much a crew does in a day;
-the rest of standing orders; rebuilding; that the lookout makes no needless call, and that a call doesn't
-change how a watched fire ends; that a loss ends a run of years; that the maps, summaries, `look` and
-the tree's story show what happened; the verdict and the reckoning; and the balance, which is that
-fighting everything costs the forest, watching everything costs homes, and planned burns save both.
+**Only tested:** that fires do spread and crown, and how readily; how much a crew does in a day; the
+rest of standing orders; rebuilding; that the lookout makes no needless call, and that a call
+doesn't change how a watched fire ends; that a loss ends a run of years; that the maps, summaries,
+`look` and the tree's story show what happened; the verdict and the reckoning; and the balance,
+which is that fighting everything costs the forest, watching everything costs homes, and planned
+burns save both.
