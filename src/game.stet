@@ -342,6 +342,10 @@ pub fn Game.respond(edit self, choice: Choice) -> Event {
     proof flames_threaten_first(yesterday, fire)
     if choice == :watch and alarms(fire).first_where(alarm => not known.has(alarm)) is some(alarm) {
       if not fire.is_out() {
+        // This keeps the proof about the call's reason quick.
+        prove known.has(:at_our_doors) == has_threatened_a_home(waiting)
+        prove (alarm == :at_our_doors)
+          == (has_threatened_a_home(fire) and not known.has(:at_our_doors))
         @phase = :deciding(fire)
         return :alarm(alarm)
       }
@@ -419,6 +423,7 @@ spec fn has_earned(fire: Fire, alarm: Alarm) -> Bool {
 // The alarms that a fire has earned so far. It never loses one, so each is raised once.
 fn alarms(fire: Fire) -> List<Alarm> {
   claim every alarm: Alarm { result.has(alarm) == has_earned(fire, alarm) }
+  claim if has_threatened_a_home(fire) { result.first() == :at_our_doors }
 
   Alarm.all.filter(alarm => match alarm {
     :at_our_doors => fire.burns.any((spot, burn) => burn.day > 0 and fire.land.has_home_near(spot))
