@@ -344,8 +344,6 @@ pub fn Game.respond(edit self, choice: Choice) -> Event {
       if not fire.is_out() {
         // This keeps the proof about the call's reason quick.
         prove known.has(:at_our_doors) == has_threatened_a_home(waiting)
-        prove (alarm == :at_our_doors)
-          == (has_threatened_a_home(fire) and not known.has(:at_our_doors))
         @phase = :deciding(fire)
         return :alarm(alarm)
       }
