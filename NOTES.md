@@ -16,6 +16,11 @@ There are none.
 8. A call changes nothing by itself: if I watch again, the fire ends just as it would have.
 9. No standing order lights a burn on its own in a spring when one has already burned homes or killed
    the old tree.
+10. My plan never watches a fire that's at our doors, and sends crews only on a day when a fight rule
+    fits.
+11. Once I've been asked about a fire, nothing answers for me.
+12. A plan changes only who answers. A fire that's watched throughout ends as it would have, and with
+    no rules the game is as it is without a plan.
 
 ## Other rules
 - A tenure ends after 100 years, when the last home burns, or on `quit`. The end of input just exits.
@@ -36,6 +41,20 @@ There are none.
   standing home, corners included, even if the strike was. That call stands for any other reason
   that arises that day. Burned homes don't count until they're rebuilt, and a fire that's out brings
   no call.
+- A rule of my plan is the same as another if it prints the same. Giving it again only prints it,
+  with the number that it has. Rules last until they're dropped, even after a loss.
+- For a rule, a home stands until the end of the day that it burns. So a fire that's only next to
+  homes that it burned on an earlier day isn't at our doors.
+- A day that a watch rule lets pass uses up any reason for the lookout to call that arises on it.
+- A call's headline is the strike's on day 1, then the lookout's own reason if one arises that day,
+  and otherwise the rule that applies, or that none does. The rule that's named is the lowest of
+  those that brought the call: the ask rules that fit or, once I'm watching in person, the fight
+  and ask rules that didn't fit the day before.
+- A rule that I add during a fire is tried on the day before too, so one that already fits as I add
+  it brings no call until it has stopped fitting and fits again.
+- A lightning fire of 10 patches or more gets its closing map only if it was put to me or caused a
+  loss.
+- Planned burns and the two rivals ignore my plan.
 - Lightning never strikes the village. A strike on a patch with no fuel needs no choice.
 - An ember flies 2 patches in a breeze, up to 3 in a strong wind and up to 4 in a gale.
 - The rain's date is known, but only today's wind is. Droughts grow more common over the century.
@@ -46,7 +65,8 @@ There are none.
   wait, whatever they would cost, and stay overdue. Standing thinning goes ahead, and so does any
   burn that I then order at the prompt.
 - A run of years (`next 10`) and its standing answer end together, and early if homes burn or the old
-  tree dies. A standing answer also answers the lookout's calls.
+  tree dies. A standing answer also answers the lookout's calls, and so uses them up, until an ask
+  rule puts the fire to me. The run goes on after that fire.
 - A planned burn is lit all over its area at once, and its map marks just the first patch.
 - A village patch is five homes, and one patch is rebuilt every fifth year.
 - A planned burn scars the old tree like any other fire, and the fire that kills it leaves its last scar.
