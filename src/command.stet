@@ -3,7 +3,8 @@ import ./budget { Crews }
 import ./game { Choice }
 import ./grid { Area, Spot }
 import ./maps { Layer }
-import ./weather { Years, century }
+import ./plan { Action, Rule }
+import ./weather { Dryness, Strength, Years, century }
 import ./work { Job, Task }
 
 pub type Command =
@@ -20,6 +21,9 @@ pub type Command =
   | order(Job, interval: Years)
   | orders
   | cancel(Int)
+  | plan
+  | add_rule(Rule)
+  | drop_rule(Int)
   | crews(Crews)
   | next(years: Years, standing: Choice?)
   | stop
@@ -53,6 +57,9 @@ pub fn parse(line: Str) -> Command {
     ["cancel", ..] => :cancel(parse_number(words[1..]) else fail Mistake {
       advice: "Give the order's number, as in cancel 2. Say orders to list them.",
     })
+    ["plan", ..] => parse_plan(words[1..]) else fail Mistake {
+      advice: "Say plan, plan drop 2, or a rule, as in plan fight S1-X14 parched.",
+    }
     ["crews" | "crew", ..] => parse_crews(words[1..]) else fail Mistake {
       advice: "Say how many crews to have, as in crews 3. You always keep at least one.",
     }
@@ -88,6 +95,36 @@ fn parse_number(words: [Str]) -> Int? {
   word.to_int()
 }
 
+fn parse_plan(words: [Str]) -> Command? {
+  match words {
+    [] => :plan
+    ["drop", ..] => :drop_rule(try parse_number(words[1..]))
+    [action, ..] => :add_rule(try parse_rule(try Action.from_name(action), words[1..]))
+  }
+}
+
+// The conditions come in any order, with at most one of each kind.
+fn parse_rule(action: Action, conditions: [Str]) -> Rule? {
+  var rule = Rule { action }
+  for word in conditions {
+    if rule.area is none and Area.parse(word) is some(area) {
+      rule.area = area
+    } else if rule.dryness is none and Dryness.from_name(word) is some(dryness) {
+      rule.dryness = dryness
+    } else if rule.wind is none and Strength.from_name(word) is some(wind) {
+      rule.wind = wind
+    } else if word == "crowns" and not rule.needs_crowns and action != :watch {
+      rule.needs_crowns = true
+    } else if word == "doors" and not rule.needs_doors and action != :watch {
+      rule.needs_doors = true
+    } else {
+      return none
+    }
+  }
+
+  rule
+}
+
 fn parse_crews(words: [Str]) -> Command? {
   :crews(try Crews.of(try u8.of(try parse_number(words))))
 }
@@ -111,6 +148,25 @@ expect parse("map young") == :layer_map(:young)
   and parse("look B3") == :look(Spot { column: 1, row: 2 })
 
 expect parse(each("map rain", "look", "look a0", "fire")) fails Mistake { .. }
+expect parse("plan") == :plan and parse("plan drop 2") == :drop_rule(2)
+
+expect parse(each("plan ask doors gale dry crowns", "PLAN Ask dry crowns gale doors"))
+  == :add_rule(Rule {
+    action: :ask,
+    dryness: :dry,
+    wind: :gale,
+    needs_crowns: true,
+    needs_doors: true,
+  })
+
+expect parse(each("plan burn", "plan f", "plan dry", "plan fight z9")) fails Mistake { .. }
+expect parse(each("plan drop", "plan drop x", "plan drop 1 2")) fails Mistake { .. }
+expect parse(each("plan watch crowns", "plan watch doors")) fails Mistake { .. }
+
+expect parse(
+  "plan ask {each("a1 b2", "dry damp", "gale gale", "crowns crowns", "doors dry doors")}"
+) fails Mistake { .. }
+
 expect parse("crews 3") == :crews(3)
 expect parse(each("crews", "crews 0", "crews -1", "crews 256")) fails Mistake { .. }
 expect parse(each("f", "fight")) == :respond(:fight)

@@ -8,6 +8,7 @@ import ./goodwill
 import ./grid { Spot }
 import ./orders { Orders }
 import ./patch { Cover }
+import ./plan { Plan }
 import ./weather { Wind }
 import ./work { Job, Task }
 
@@ -82,6 +83,24 @@ pub fn order_list(orders: Orders, game: Game) -> List<Text> {
     cost = money(order.job.cost(game.forest.land))
     "{at + 1}. {order.job.name()} every {order.interval}: {timing}, and {cost} as it stands"
   })
+}
+
+pub fn rule(plan: Plan, number: Int) -> List<Text> {
+  shown = plan.rules[number - 1]
+  (share, bound) = if shown.action == :watch { ("all", "at most") } else { ("any", "at least") }
+  var clauses = List<Text>()
+  if shown.area is some(area) { clauses.push("{share} of it is in {area.name()}") }
+  if shown.dryness is some(dryness) { clauses.push("the fuel is {bound} {dryness.title}") }
+  if shown.wind is some(wind) { clauses.push("there's {bound} {wind.title}") }
+  if shown.needs_crowns { clauses.push("it's in the crowns") }
+  if shown.needs_doors { clauses.push("it's at our doors") }
+  condition = if clauses.is_empty() { "" } else { " if {clauses.join(" and ")}" }
+  paragraph("Rule {number}: {shown.action.name}{condition}.")
+}
+
+pub fn rule_list(plan: Plan) -> List<Text> {
+  if plan.rules.is_empty() { return ["You have no plan."] }
+  List.filled_by(plan.rules.size, at => at + 1).flat_map(number => rule(plan, number))
 }
 
 fn wind_phrase(wind: Wind) -> Text {

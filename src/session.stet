@@ -7,6 +7,7 @@ import ./game { Choice, Event, Game }
 import ./grid { Spot }
 import ./maps
 import ./orders { Orders, Outcome }
+import ./plan { Plan }
 import ./report
 import ./story
 import ./views
@@ -18,6 +19,7 @@ pub type Session {
   pub readonly game: Game,
   pub readonly has_quit: Bool = false,
   orders: Orders = Orders.new(),
+  plan: Plan = Plan.new(),
   resume_year: Int = 1,      // the springs before this one pass without a prompt
   standing: Choice? = none,  // the answer to each fire until then
 }
@@ -117,6 +119,15 @@ fn Session.obey(edit self, command: Command) -> List<Text> {
     :cancel(number) => {
       order = @orders.cancel(number) else fail Mistake { advice: "There's no order {number}." }
       ["Canceled the order to {order.job.name()}."]
+    }
+    :plan => report.rule_list(@plan)
+    :add_rule(rule) => {
+      number = @plan.add(rule)
+      report.rule(@plan, number)
+    }
+    :drop_rule(number) => {
+      if @plan.drop(number) is none { fail Mistake { advice: "There's no rule {number}." } }
+      ["Dropped rule {number}."]
     }
     :crews(count) => {
       @insist_on_spring()

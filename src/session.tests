@@ -334,6 +334,59 @@ test "looking at a patch in the fire says that the picture is from before it" {
   expect session.say("look a4").starts_with("A4: ")
 }
 
+// The reply to a line, without its prompt.
+fn Session.answer(edit self, line: Str) -> Text {
+  lines = @reply(line)
+  lines[..lines.size - 1].join("\n")
+}
+
+test "rules are printed in the table's words and order, and renumbered when one is dropped" {
+  var session = Session.new(7)
+  expect session.answer("plan") == "You have no plan."
+  expect session.answer("plan watch") == "Rule 1: watch."
+  for line in ["Plan FIGHT strong x14-s1", "plan fight S1-X14 strong"] {
+    expect session.answer(line)
+      == "Rule 2: fight if any of it is in S1-X14 and there's at least a strong wind."
+  }
+
+  expect session.answer("plan ask doors crowns gale tinder Q7") == """
+    Rule 3: ask if any of it is in Q7 and the fuel is at least dry as tinder and
+    there's at least a gale and it's in the crowns and it's at our doors.
+    """
+  expect session.answer("plan watch calm damp A1-R14").starts_with("Rule 4: watch if all of it")
+  expect session.answer("plan watch") == "Rule 1: watch."
+  for line in ["plan watch crowns", "plan fight dry parched", "plan burn", "plan drop"] {
+    expect session.answer(line)
+      == "Say plan, plan drop 2, or a rule, as in plan fight S1-X14 parched."
+  }
+
+  for number in [5, 0, Int.min_value()] {
+    expect session.answer("plan drop {number}") == "There's no rule {number}."
+  }
+
+  expect session.answer("plan drop 2") == "Dropped rule 2."
+  expect session.answer("plan") == """
+    Rule 1: watch.
+    Rule 2: ask if any of it is in Q7 and the fuel is at least dry as tinder and
+    there's at least a gale and it's in the crowns and it's at our doors.
+    Rule 3: watch if all of it is in A1-R14 and the fuel is at most damp and
+    there's at most still air.
+    """
+}
+
+test "the plan can be changed during a fire or after the end, and that changes nothing else" {
+  var session = at_first_strike(7)
+  if each(false, true) {
+    while session.game.phase is not :over(_) { _ = session.say_and_fight("next 100 fight") }
+  }
+
+  before = session.game
+  expect session.answer("plan fight") == "Rule 1: fight."
+  expect session.answer("plan") == "Rule 1: fight."
+  expect session.answer("plan drop 1") == "Dropped rule 1."
+  expect session.game.phase == before.phase and session.game.forest == before.forest
+}
+
 // Anything that a player might type, with areas small enough to be paid for.
 type Typed =
   | job(Task, corner: Spot, across: Few, down: Few, interval: Few)
