@@ -1,9 +1,11 @@
 // Forests with a past, for the tests of what's printed about them.
 import random
+import ./command
 import ./fire { Fire, Kind }
 import ./forest { Forest }
 import ./game { Choice, Game }
 import ./grid { Area }
+import ./plan { Plan }
 import ./weather { Dryness, Strength, Weather, Wind }
 import ./work { Job }
 
@@ -82,5 +84,16 @@ pub fn with_dead_tree() -> Forest {
 pub fn fought(take fire: Fire) -> Fire {
   var result = fire
   result.send_crews()
+  result
+}
+
+// The plan that these rules make, each as it would be typed after `plan`.
+pub fn plan_of(rules: [Text]) -> Plan {
+  var result = Plan.new()
+  for words in rules {
+    :add_rule(rule) = (command.parse("plan {words}") catch _ { :nothing }) else panic("no rule")
+    _ = result.add(rule)
+  }
+
   result
 }
