@@ -31,6 +31,8 @@ pub type Event =
   | fizzled(Spot)  // lightning found nothing to burn
   | struck
   | alarm(Alarm)
+  | burned_a_day  // and gave the lookout no reason to call
+  | rule_applies(number: Int)
   | thinned(area: Area, count: Size)
   | fire_out(index: Size)          // its position in the forest's log
   | new_year(crews_before: Crews)  // the new grant may not pay for them all
@@ -256,8 +258,9 @@ fn Game.close_year(edit self) -> Event {
   :new_year(crews_before)
 }
 
-// Fights the fire until it's out, or watches it until it's out or there's a new alarm.
-pub fn Game.respond(edit self, choice: Choice) -> Event {
+// Fights the fire until it's out, or watches it until it's out, there's a new alarm or its one day
+// is up.
+pub fn Game.respond(edit self, choice: Choice, is_for_one_day: Bool = false) -> Event {
   require @phase is :deciding(_)
 
   // Neither choice costs any money.
@@ -267,7 +270,7 @@ pub fn Game.respond(edit self, choice: Choice) -> Event {
   claim before crews.fight(_, count) { choice == :fight and count == (old @budget).crews }
 
   // The fire either waits for another choice, or goes into the log and is judged by the village.
-  claim if result is :alarm(_) {
+  claim if result is not :fire_out(_) {
     choice == :watch
       and @phase is :deciding(_)
       and identical(@forest, old @forest)
@@ -280,7 +283,7 @@ pub fn Game.respond(edit self, choice: Choice) -> Event {
   }
 
   // The log, and so the village, takes it for fought only if it was.
-  claim if result is not :alarm(_) {
+  claim if result is :fire_out(_) {
     @forest.fires.last() is some(fire) and (fire.fought_from is not none) == (choice == :fight)
   }
 
@@ -340,14 +343,19 @@ pub fn Game.respond(edit self, choice: Choice) -> Event {
     spec yesterday = fire
     fire.advance(edit @rng)
     proof flames_threaten_first(yesterday, fire)
-    if choice == :watch and alarms(fire).first_where(alarm => not known.has(alarm)) is some(alarm) {
-      if not fire.is_out() {
-        // This keeps the proof about the call's reason quick.
-        prove known.has(:at_our_doors) == has_threatened_a_home(waiting)
-        @phase = :deciding(fire)
-        return :alarm(alarm)
-      }
+    if choice == :fight or fire.is_out() { continue }
+    event: Event = if alarms(fire).first_where(alarm => not known.has(alarm)) is some(alarm) {
+      :alarm(alarm)
+    } else if is_for_one_day {
+      :burned_a_day
+    } else {
+      continue
     }
+
+    // This keeps the proof about the call's reason quick.
+    prove known.has(:at_our_doors) == has_threatened_a_home(waiting)
+    @phase = :deciding(fire)
+    return event
   }
 
   @phase = :summer

@@ -142,8 +142,16 @@ pub fn alarm(reason: Alarm, fire: Fire) -> Text {
     :gale => "a gale is rising"
   }
 
-  "The lookout calls on day {fire.day + 1}: {news}!"
+  call(news, fire)
 }
+
+pub fn rule_applies(number: Int, fire: Fire) -> Text {
+  call("rule {number} of your plan applies", fire)
+}
+
+pub fn no_rule_applies(fire: Fire) -> Text { call("no rule of your plan applies", fire) }
+
+fn call(news: Str, fire: Fire) -> Text { "The lookout calls on day {fire.day + 1}: {news}!" }
 
 // A little fire just over the line is to be expected.
 pub fn has_escaped(fire: Fire) -> Bool {

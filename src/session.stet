@@ -7,7 +7,7 @@ import ./game { Choice, Event, Game }
 import ./grid { Spot }
 import ./maps
 import ./orders { Orders, Outcome }
-import ./plan { Plan }
+import ./plan { Plan, Ruling }
 import ./report
 import ./story
 import ./views
@@ -71,11 +71,12 @@ fn Session.prompt(self) -> Text {
 }
 
 fn Session.obey(edit self, command: Command) -> List<Text> {
-  // A fire gets only an answer that the player has typed, now or for this run of years.
+  // A fire gets only an answer that the player has typed: now, for this run of years or as a rule.
   claim before Game.respond(_, choice) {
     command == :respond(choice)
       or (command is :next(_, standing) and standing == choice)
       or (command is :respond(_) and old @standing == choice)
+      or (old @plan).rules.any(rule => rule.action.name == choice.name)
   }
 
   // An answer to one fire never becomes a standing one.
@@ -138,7 +139,7 @@ fn Session.obey(edit self, command: Command) -> List<Text> {
       @insist_on_spring()
       @resume_year = @game.forest.year + years
       @standing = standing
-      @carry_on(@game.advance())
+      @carry_on()
     }
     :stop => {
       @stop_skipping()
@@ -146,7 +147,8 @@ fn Session.obey(edit self, command: Command) -> List<Text> {
     }
     :respond(choice) => {
       if @game.phase is not :deciding(_) { fail Mistake { advice: "Nothing is burning." } }
-      @carry_on(@game.respond(choice))
+      lines = @tell(@game.respond(choice))
+      lines + @carry_on()
     }
     :quit => {
       @has_quit = true
@@ -165,24 +167,41 @@ fn Session.stop_skipping(edit self) {
   @standing = none
 }
 
-// Tells what happened, and goes on until the game needs the player.
-fn Session.carry_on(edit self, first: Event) -> List<Text> {
-  // It never answers for the warden, except with the standing answer.
-  claim before Game.respond(_, choice) { old @standing == choice }
-
-  var lines = @tell(first)
+// Goes on until the game needs the player.
+fn Session.carry_on(edit self) -> List<Text> {
+  var lines = List<Text>()
   loop {
     invariant @standing is none or @standing == old @standing
 
     event = match @game.phase {
-      :over(_) => return lines
+      :over(_) | :deciding(_) => return lines
       :spring if @game.forest.year >= @resume_year => return lines
       :spring | :summer => @game.advance()
-      :deciding(_) => @game.respond(@standing else return lines)
     }
 
-    lines += @tell(event)
+    lines += if event is :struck { @follow_plan() } else { @tell(event) }
   }
+}
+
+// Takes a new fire a day at a time, until it's out or has been put to the warden.
+fn Session.follow_plan(edit self) -> List<Text> {
+  var lines = List<Text>(), news = Event.struck
+  while @game.phase is :deciding(fire) {
+    choice: Choice = match @plan.ruling(fire) {
+      some(Ruling { action: :ask, number }) =>
+        return @tell(if news is :burned_a_day { :rule_applies(number) } else { news })
+      some(Ruling { action: :fight, number }) => {
+        lines.push("Rule {number} sends the crews.")
+        :fight
+      }
+      some(Ruling { action: :watch, .. }) => :watch
+      none => @standing else return @tell(news)
+    }
+
+    news = @game.respond(choice, is_for_one_day: true)
+  }
+
+  lines + @tell_of_fire(@game.forest.fires.size - 1, is_by_proxy: true)
 }
 
 fn Session.tell(edit self, event: Event) -> List<Text> {
@@ -190,6 +209,8 @@ fn Session.tell(edit self, event: Event) -> List<Text> {
     :fizzled(spot) => [report.fizzle(spot)]
     :struck => @ask_about_fire(fire => report.strike(fire))
     :alarm(reason) => @ask_about_fire(fire => report.alarm(reason, fire))
+    :rule_applies(number) => @ask_about_fire(fire => report.rule_applies(number, fire))
+    :burned_a_day => @ask_about_fire(fire => report.no_rule_applies(fire))
     :thinned(area, count) => ["Thinned {report.patches(count)} at {area.name()}."]
     :fire_out(index) => @tell_of_fire(index)
     :new_year(crews_before) => @begin_year(crews_before)
@@ -226,19 +247,21 @@ fn Session.tell_of_spring(self, take briefing: List<Text>) -> List<Text> {
 
 fn Session.ask_about_fire(self, news: fn(Fire) -> Text) -> List<Text> {
   :deciding(fire) = @game.phase else panic("no fire is burning")
-  if @standing is not none { return [] }
   headline: List<Text> = ["", news(fire)]
   headline + @live_map(fire) + report.conditions(fire)
 }
 
-fn Session.tell_of_fire(edit self, index: Size) -> List<Text> {
+// A fire is handled by proxy if the plan or a standing answer saw it out, and the warden wasn't
+// asked.
+fn Session.tell_of_fire(edit self, index: Size, is_by_proxy: Bool = false) -> List<Text> {
   forest = @game.forest
   fire = forest.fires[index]
 
   var summary = report.paragraph(report.fire_summary(forest, index))
 
   // The warden would want to think again after a loss.
-  if forest.is_loss(index) {
+  is_loss = forest.is_loss(index)
+  if is_loss {
     next_prompt_year = if @game.phase is :spring { forest.year } else { forest.year + 1 }
     was_skipping = @standing is not none or @resume_year > next_prompt_year
     if was_skipping and @game.phase is not :over(_) {
@@ -249,12 +272,12 @@ fn Session.tell_of_fire(edit self, index: Size) -> List<Text> {
   }
 
   is_worth_a_map = if fire.kind == :planned {
-    report.has_escaped(fire)
+    report.has_escaped(fire) and @standing is none
   } else {
-    fire.burns.size >= 10
+    fire.burns.size >= 10 and (not is_by_proxy or is_loss)
   }
 
-  if @standing is not none or not is_worth_a_map { return summary }
+  if not is_worth_a_map { return summary }
   @past_map(index) + summary
 }
 

@@ -387,6 +387,109 @@ test "the plan can be changed during a fire or after the end, and that changes n
   expect session.game.phase == before.phase and session.game.forest == before.forest
 }
 
+fn with_plan(seed: Int, rules: [Text]) -> Session {
+  var session = Session.new(seed)
+  for rule in rules { expect session.say("plan {rule}").starts_with("Rule ") }
+  session
+}
+
+// The reply to a line, with "(map)" in place of each map.
+fn Session.outline(edit self, line: Str) -> Text {
+  lines = @reply(line).filter(row => not row.starts_with(" ") or row.starts_with("    A B"))
+  lines.map(row => if row.starts_with(" ") { "(map)" } else { "{row}" }).join("\n")
+}
+
+test "a plan watches in silence, says when it sends the crews, and asks before it fights" {
+  var session =
+    with_plan(28, ["watch", "fight doors", "fight V7-X12", "fight crowns", "ask crowns tinder"])
+  text = session.outline("next 8")
+  expect text.contains("""
+    =
+    Rule 2 sends the crews.
+    Fire 1, at T13, fought from day 8: 19 patches.
+    Fire 2, at H8, watched: 27 patches.
+    """)
+  expect text.contains("""
+    Rule 4 sends the crews.
+    Fire 5, at L11, fought from day 7: 31 patches, 2 in the crowns.
+    """)
+  expect text.contains("""
+    Fire 10, at N5, watched: 1 patch.
+
+    The lookout calls on day 6: the fire has climbed into the crowns!
+    (map)
+    """)
+  expect text.count("(map)") == 1 and text.ends_with("Fight or watch?")
+}
+
+test "a plan doesn't watch a strike at our doors, and a new rule doesn't answer once I'm asked" {
+  var session = with_plan(39, ["watch"])
+  expect session.outline("next").starts_with("\nLightning strikes V10, in open pines.\n(map)\n")
+  expect session.answer("plan fight doors") == "Rule 2: fight if it's at our doors."
+  expect session.say("watch").starts_with("\nThe lookout calls on day 2: the fire is at our doors!")
+  expect session.say("fight").starts_with("""
+    Fire 1, at V10, fought from day 2: 3 patches.
+    Fire 2, at H8, watched: 93 patches, 2 in the crowns.
+    """)
+}
+
+test "a fire that outgrows the plan is put to me, and then gets its closing map" {
+  var session = with_plan(91, ["watch A1-R14 parched"])
+  expect session.outline("next").starts_with("""
+    Fire 1, at F9, watched: 1 patch.
+
+    The lookout calls on day 6: no rule of your plan applies!
+    (map)
+    The fuel is dry. There's a gale toward the northeast, and rain is 3 days off.
+    """)
+  expect session.outline("fight")
+    .starts_with("(map)\nFire 2, at O4, fought from day 6: 16 patches.")
+}
+
+test "an ask rule takes one fire from a standing answer, whose run goes on afterward" {
+  var session = with_plan(108, ["ask O5-Q9"])
+  expect session.say("next 3 watch").contains("calls on day 5: rule 1 of your plan applies!")
+  expect session.say("watch").contains("calls on day 8: the fire is closing on the village!")
+  text = session.outline("watch")
+  expect text.starts_with("(map)\nFire 2, at O11, watched: 73 patches. It scarred the old tree.")
+  expect text.contains("=\nFire 3, at T5, watched: 2 patches.\n\n== 1914")
+  expect session.game.forest.year == 4 and session.game.phase == :spring
+}
+
+test "a standing answer decides the days on which no rule fits" {
+  var session = with_plan(56, ["watch dry breeze", "fight gale"])
+  lines = session.reply("next 4 fight").filter(line => not line.is_empty() and line[0] != '=')
+  expect lines[..8].join("\n") == """
+    Fire 1, at K12, fought: 1 patch.
+    Fire 2, at J5, fought: 4 patches.
+    Fire 3, at P1, watched: 11 patches.
+    Fire 4, at M3, fought from day 3: 3 patches.
+    Fire 5, at R13, watched: 16 patches.
+    Fire 6, at J4, fought from day 4: 5 patches.
+    Rule 2 sends the crews.
+    Fire 7, at F6, fought from day 2: 2 patches.
+    """
+}
+
+test "a loss is mapped and ends the standing answer, but the plan stays" {
+  var session = with_plan(433, ["watch"])
+  expect session.outline("next 5 watch").starts_with("""
+    (map)
+    Fire 1, at U10, watched: 29 patches. 15 HOMES BURNED.
+    After that, you take things a year at a time again.
+    Fire 2, at I3, watched: 44 patches.
+    Fire 3, at R7, watched: 16 patches.
+
+    == 1912
+    """)
+  expect session.answer("plan") == "Rule 1: watch."
+}
+
+test "a planned burn ignores the plan" {
+  var planned = with_plan(7, [each("fight", "ask", "watch")]), plain = Session.new(7)
+  expect planned.say("burn U7-V12") == plain.say("burn U7-V12")
+}
+
 // Anything that a player might type, with areas small enough to be paid for.
 type Typed =
   | job(Task, corner: Spot, across: Few, down: Few, interval: Few)
