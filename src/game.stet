@@ -8,6 +8,7 @@ import ./forest { Forest }
 import ./goodwill { Goodwill }
 import ./grid { Area, Spot }
 import ./land { is_by_a_home }
+import ./plan { Plan }
 import ./weather { Climate, Season, Strike, Weather, century }
 import ./work { Job, NothingToDo }
 
@@ -258,9 +259,14 @@ fn Game.close_year(edit self) -> Event {
   :new_year(crews_before)
 }
 
-// Fights the fire until it's out, or watches it until it's out, there's a new alarm or its one day
-// is up.
-pub fn Game.respond(edit self, choice: Choice, is_for_one_day: Bool = false) -> Event {
+// Fights the fire until it's out. Or watches it until it's out, there's a new alarm, a fight or ask
+// rule of the plan begins to fit, or its one day is up.
+pub fn Game.respond(
+  edit self,
+  choice: Choice,
+  plan: Plan = Plan.new(),
+  is_for_one_day: Bool = false,
+) -> Event {
   require @phase is :deciding(_)
 
   // Neither choice costs any money.
@@ -346,6 +352,8 @@ pub fn Game.respond(edit self, choice: Choice, is_for_one_day: Bool = false) -> 
     if choice == :fight or fire.is_out() { continue }
     event: Event = if alarms(fire).first_where(alarm => not known.has(alarm)) is some(alarm) {
       :alarm(alarm)
+    } else if plan.newly_fitting(fire) is some(number) {
+      :rule_applies(number)
     } else if is_for_one_day {
       :burned_a_day
     } else {

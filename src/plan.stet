@@ -1,6 +1,6 @@
 // The warden's fire plan: rules that say when to fight, when to watch and when to ask.
 import ./fire { Fire }
-import ./grid { Area, Spot }
+import ./grid { Area, Direction, Spot }
 import ./weather { Dryness, Strength }
 
 pub type Action = ask | fight | watch
@@ -17,7 +17,7 @@ pub data Rule {
 }
 
 // What the rules can see of a fire on one day.
-pub type Sighting {
+type Sighting {
   front: List<Spot>,
   dryness: Dryness,
   wind: Strength,
@@ -25,27 +25,26 @@ pub type Sighting {
   is_at_our_doors: Bool,
 }
 
-pub fn Sighting.of(fire: Fire) -> Sighting {
-  wind = fire.wind() else panic("the fire is out")
-  front = fire.front()
+fn Sighting.of(fire: Fire, day: Size) -> Sighting {
+  front = fire.burns.keys().filter(spot => fire.burns[spot].day == day)
   Sighting {
     front,
     dryness: fire.weather.dryness,
-    wind: wind.strength,
+    wind: fire.weather.winds[day].strength,
     is_in_crowns: front.any(spot => fire.is_crowned(spot)),
-    is_at_our_doors: front.any(spot => is_at_a_door(fire, spot)),
+    is_at_our_doors: front.any(spot => is_at_a_door(fire, spot, day)),
   }
 }
 
-// The fire's land still shows the homes that it burned on earlier days, but they no longer stand.
-fn is_at_a_door(fire: Fire, spot: Spot) -> Bool {
-  is_standing_home(fire, spot)
-    or grid.Direction.all.any(way => spot.moved(way) is some(near) and is_standing_home(fire, near))
+fn is_at_a_door(fire: Fire, spot: Spot, day: Size) -> Bool {
+  has_home(fire, spot, day)
+    or Direction.all.any(way => spot.moved(way) is some(near) and has_home(fire, near, day))
 }
 
-fn is_standing_home(fire: Fire, spot: Spot) -> Bool {
+// The fire's land still shows the homes that it burned on earlier days, but they no longer stand.
+fn has_home(fire: Fire, spot: Spot, day: Size) -> Bool {
   fire.land.at(spot).ground == :homes
-    and not (fire.burns.get(spot) is some(burn) and burn.day < fire.day)
+    and not (fire.burns.get(spot) is some(burn) and burn.day < day)
 }
 
 fn Rule.fits(self, today: Sighting) -> Bool {
@@ -87,11 +86,24 @@ pub fn Plan.drop(edit self, number: Int) -> Rule? {
 
 // Asking comes before fighting, and fighting before watching. Returns none if no rule fits.
 pub fn Plan.ruling(self, fire: Fire) -> Ruling? {
-  today = Sighting.of(fire)
+  if @rules.is_empty() { return none }
+  today = Sighting.of(fire, fire.day)
   @first_to(:ask, today) else @first_to(:fight, today) else @first_to(:watch, today)
 }
 
 fn Plan.first_to(self, action: Action, today: Sighting) -> Ruling? {
   at = try @rules.find_where(rule => rule.action == action and rule.fits(today))
   Ruling { action, number: at + 1 }
+}
+
+// The number of the lowest fight or ask rule that fits today, and didn't the day before.
+pub fn Plan.newly_fitting(self, fire: Fire) -> Int? {
+  require fire.day > 0
+
+  if @rules.is_empty() { return none }
+  (today, yesterday) = (Sighting.of(fire, fire.day), Sighting.of(fire, fire.day - 1))
+  at = try @rules.find_where(
+    rule => rule.action != :watch and rule.fits(today) and not rule.fits(yesterday)
+  )
+  at + 1
 }

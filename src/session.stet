@@ -147,7 +147,7 @@ fn Session.obey(edit self, command: Command) -> List<Text> {
     }
     :respond(choice) => {
       if @game.phase is not :deciding(_) { fail Mistake { advice: "Nothing is burning." } }
-      lines = @tell(@game.respond(choice))
+      lines = @tell(@game.respond(choice, @plan))
       lines + @carry_on()
     }
     :quit => {

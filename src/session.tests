@@ -456,6 +456,31 @@ test "an ask rule takes one fire from a standing answer, whose run goes on after
   expect session.game.forest.year == 4 and session.game.phase == :spring
 }
 
+test "while I watch, the lookout calls when a fight or ask rule begins to fit, and sends no crews" {
+  var session = with_plan(388, ["fight S1-X14", "ask strong"])
+  expect session.say("next").starts_with("\nLightning strikes N11")
+  expect session.say("watch")
+    .starts_with("\nThe lookout calls on day 3: rule 2 of your plan applies!")
+  expect session.say("watch")
+    .starts_with("\nThe lookout calls on day 6: rule 1 of your plan applies!")
+  expect session.outline("fight")
+    .starts_with("(map)\nFire 1, at N11, fought from day 6: 22 patches.")
+}
+
+test "the call names the lowest rule that's new that day, by its number as it is now" {
+  var session = with_plan(388, ["ask gale", "ask", "watch", "fight strong", "ask strong"])
+  _ = session.say("next")
+  _ = session.say("plan drop 1")
+  expect session.say("watch")
+    .starts_with("\nThe lookout calls on day 3: rule 3 of your plan applies!")
+}
+
+test "a rule that already fits as I add it brings no call" {
+  var session = at_first_strike(7)
+  _ = session.say("plan fight")
+  expect session.outline("watch").starts_with("(map)\nFire 1, at F8, watched: 32 patches.")
+}
+
 test "a standing answer decides the days on which no rule fits" {
   var session = with_plan(56, ["watch dry breeze", "fight gale"])
   lines = session.reply("next 4 fight").filter(line => not line.is_empty() and line[0] != '=')
