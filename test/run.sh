@@ -27,6 +27,18 @@ done > moves
 "$PROGRAM" --seed 7 < moves > out
 expect_text out 'The century is over.'
 
+# A long plan, with a rule about each patch in each wind. It fights every strike, so it never asks.
+for column in A B C D E F G H I J K L M N O P Q R S T U V W X; do
+  for row in $(seq 14); do
+    for wind in gale strong breeze calm; do echo "plan fight $column$row $wind"; done
+  done
+done > moves
+{ echo plan; yes 'next 100' | head -n 100; } >> moves
+"$PROGRAM" --seed 7 < moves > out
+expect_text out 'Rule 1344: fight if any of it is in X14'
+expect_text out 'The century is over.'
+[ "$(grep -c 'Fight or watch?' out)" = 0 ]
+
 # A line of 10 MB, and one that isn't text, are just lines that it doesn't follow.
 { head -c 10000000 /dev/zero | tr '\0' x; printf '\n\377\376\nquit\n'; } | "$PROGRAM" > out
 [ "$(grep -c "I don't follow that" out)" = 2 ]
