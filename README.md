@@ -41,6 +41,40 @@ or next to one:
 That call can come too late, since an ember may land on a home with no fire beside it, and a strike
 next to a home may have lit it by day 2. A fire that's out brings no call.
 
+### A fire plan
+
+A plan answers lightning fires for you. `plan fight`, `plan watch` and `plan ask` each add a rule,
+`plan` lists them and `plan drop 2` drops one, at any prompt. Rules last until you drop them.
+
+    plan watch
+    plan fight S1-X14 parched
+    plan ask doors
+    next 100
+
+Conditions come in any order, at most one from each row. A rule fits on a day when all of its
+conditions hold of the patches that are burning that day.
+
+| Condition | In a fight or ask rule | In a watch rule |
+|-|-|-|
+| an area | any of it is in the area | all of it is in the area |
+| `damp`, `dry`, `parched`, `tinder` | the fuel is at least that dry | at most that dry |
+| `calm`, `breeze`, `strong`, `gale` | there's at least that wind | at most that wind |
+| `crowns` | it's in the crowns | not allowed |
+| `doors` | it's in or next to a standing home, on day 1 too | not allowed |
+
+Each day, until the fire is fought or put to you, the first of these that applies decides:
+1. An ask rule fits, and it's put to you.
+2. A fight rule fits, and sends the crews.
+3. A watch rule fits, and it burns that day in silence. None fits a fire that's at our doors.
+4. A standing answer, as in `next 100 watch`, decides for that day. That does watch a fire at our
+   doors, unless you have a rule such as `plan ask doors`.
+5. It's put to you.
+
+Once a fire has been put to you, only you answer for it. While you watch, the lookout calls as
+usual, and also when a fight or ask rule fits that didn't the day before. A fire of 10 patches or
+more gets its closing map only if it was put to you or caused a loss, and `fire 12` maps any.
+Planned burns and the other two wardens ignore your plan.
+
 There's no saved game, but a seed and the same lines replay one exactly.
 
 ## What's proved

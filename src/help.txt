@@ -14,6 +14,19 @@ In spring
 When lightning strikes
   fight             send the crews (f)
   watch             let it burn; the lookout calls if it gets worse (w)
+Your fire plan, which you can change at any time
+  plan watch        add a rule to watch, or to fight or ask; each day an ask
+                    rule goes first, then fight, watch and a standing answer;
+                    failing those you're asked, and then only you answer
+  plan fight S1-X14 parched strong
+                    if any of the fire is there, in at least that fuel (damp,
+                    dry, parched, tinder) and wind (calm, breeze, strong, gale)
+  plan watch A1-R14 dry breeze
+                    if all of it is there, in at most that fuel and wind;
+                    no watch rule fits a fire in or next to a standing home
+  plan ask doors    if it's at a home (or crowns: if it's in the crowns);
+                    conditions go in any order, and all of them must hold
+  plan, plan drop 2 list the rules, or drop one
 At any time
   map               the forest, or the fire that's burning (m)
   map grass         one layer of fuel (or: map wood, map young, map crowns)

@@ -510,6 +510,16 @@ test "a loss is mapped and ends the standing answer, but the plan stays" {
   expect session.answer("plan") == "Rule 1: watch."
 }
 
+test "each rule that help shows can be typed" {
+  var session = Session.new(7)
+  examples = session.reply("help")
+    .filter(line => ["watch", "fight", "ask"].any(action => line.starts_with("  plan {action}")))
+  expect examples.size == 4
+  for line in examples {
+    expect session.say(line.trim().cut_text("  ").0).starts_with("Rule ")
+  }
+}
+
 test "a planned burn ignores the plan" {
   var planned = with_plan(7, [each("fight", "ask", "watch")]), plain = Session.new(7)
   expect planned.say("burn U7-V12") == plain.say("burn U7-V12")
