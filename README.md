@@ -115,11 +115,11 @@ There's no saved game, but a seed and the same lines replay one exactly.
   only tested.
 
 **Your choices**
-- Lightning that finds fuel waits for a choice, and gets only one that you gave, then or as a
-  standing answer. Reading what you type, and when a standing answer ends, are only tested.
+- Lightning that finds fuel waits for a choice, and gets only one that you gave: then, as a rule or
+  as a standing answer. Reading what you type, and when a standing answer ends, are only tested.
 - A watched fire never burns on for a day within 3 patches of the village, in the crowns or in a
-  gale, unless it had already come to that when you last chose to watch. A standing answer makes
-  that choice for you.
+  gale, unless it had already come to that when you last chose to watch. A watch rule or a
+  standing answer makes that choice for you.
 - From day 2 on, a watched fire never burns on in or next to a standing home until the lookout has
   called about just that, and you or your standing answer chose to watch. Up to that call, flames
   from next door take no home later than day 2, though an ember may.
@@ -127,17 +127,27 @@ There's no saved game, but a seed and the same lines replay one exactly.
   killed the old tree. That they're carried out just once a spring, and that a burn which waits
   costs nothing and stays overdue, are only tested.
 
+**Your plan**
+- A rule fits just as the table above says. Your plan and your standing answer decide in the order
+  that's given there, and watch for just one day at a time.
+- Your plan never watches a fire that's at our doors, and sends crews only on a day when a fight
+  rule fits. A standing answer may do either, on a day when no rule fits.
+- Once a fire is waiting for you at the prompt, only your own `fight` or `watch` answers it.
+- While you watch in person, a fire never burns on past a day when a fight or ask rule fits that
+  didn't the day before, until you've chosen again.
+
 These proofs are about the game's state and stop short of what's printed. They don't say that the
-program can't crash. The compass directions, which pines count as open and which patches have fuel
-enough for a strike or a paid burn are defined once, for both the game and its proofs, and are
-checked by tests.
+program can't crash. The compass directions, the order of fuels and of winds, which patches are in an
+area, which pines count as open and which patches have fuel enough for a strike or a paid burn are
+defined once, for both the game and its proofs, and are checked by tests.
 
 **Checked as it runs:** that work is done only in spring, that a choice is made only while a fire
 waits for one, and that crews put out only what's burning.
 
 **Only tested:** that fires do spread and crown, and how readily; how much a crew does in a day; the
-rest of standing orders; rebuilding; that the lookout makes no needless call, and that a call
-doesn't change how a watched fire ends; that a loss ends a run of years; that the maps, summaries,
-`look` and the tree's story show what happened; the verdict and the reckoning; and the balance,
-which is that fighting everything costs the forest, watching everything costs homes, and planned
-burns save both.
+rest of standing orders; rebuilding; that the lookout makes no needless call, and that neither
+a call nor a plan changes how a watched fire ends; dropping rules; that you aren't asked when a rule
+could answer; which headline a call gets, and which fires get a closing map; that planned burns and
+the rivals ignore your plan; that a loss ends a run of years; that the maps, summaries, `look` and
+the tree's story show what happened; the verdict and the reckoning; and the balance, which is that
+fighting everything costs the forest, watching everything costs homes, and planned burns save both.

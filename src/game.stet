@@ -8,7 +8,7 @@ import ./forest { Forest }
 import ./goodwill { Goodwill }
 import ./grid { Area, Spot }
 import ./land { is_by_a_home }
-import ./plan { Plan }
+import ./plan { Plan, has_news }
 import ./weather { Climate, Season, Strike, Weather, century }
 import ./work { Job, NothingToDo }
 
@@ -281,11 +281,16 @@ pub fn Game.respond(
       and @phase is :deciding(_)
       and identical(@forest, old @forest)
       and @goodwill == old @goodwill
-  } else {
+  }
+
+  claim if result is :fire_out(_) {
     @forest.fires.size == (old @forest).fires.size + 1
       and @forest.fires.last() is some(fire)
       and @goodwill == goodwill.after_fire(old @goodwill, fire)
-      and is_just_after(@forest, fire)
+  }
+
+  claim if result is :fire_out(_) {
+    @forest.fires.last() is some(fire) and is_just_after(@forest, fire)
   }
 
   // The log, and so the village, takes it for fought only if it was.
@@ -334,6 +339,14 @@ pub fn Game.respond(
     }
   }
 
+  // A watched fire never burns past its one day, or on from a day when a fight or ask rule has
+  // begun to fit.
+  claim before Fire.advance(burning, _) {
+    choice == :fight
+      or (old @phase is :deciding(seen) and burning.day == seen.day)
+      or not (is_for_one_day or has_news(plan, burning))
+  }
+
   :deciding(waiting) = @phase else panic("no fire is burning")
   var fire = waiting
   known = alarms(fire)
@@ -344,6 +357,11 @@ pub fn Game.respond(
     invariant choice == :fight or fire.is_out() or every alarm: Alarm {
       if has_earned(fire, alarm) { known.has(alarm) }
     }
+
+    invariant choice == :fight
+      or fire.is_out()
+      or fire.day == waiting.day
+      or not (is_for_one_day or has_news(plan, fire))
 
     if choice == :fight { crews.fight(edit fire, @budget.crews) }
     spec yesterday = fire

@@ -26,6 +26,9 @@ type Sighting {
 }
 
 fn Sighting.of(fire: Fire, day: Size) -> Sighting {
+  claim result.is_at_our_doors == is_at_our_doors(fire, day)
+  claim every rule: Rule { rule.fits(result) == is_fit(rule, fire, day) }
+
   front = fire.burns.keys().filter(spot => fire.burns[spot].day == day)
   Sighting {
     front,
@@ -37,6 +40,8 @@ fn Sighting.of(fire: Fire, day: Size) -> Sighting {
 }
 
 fn is_at_a_door(fire: Fire, spot: Spot, day: Size) -> Bool {
+  claim result == is_by_a_standing_home(fire, spot, day)
+
   has_home(fire, spot, day)
     or Direction.all.any(way => spot.moved(way) is some(near) and has_home(fire, near, day))
 }
@@ -86,6 +91,15 @@ pub fn Plan.drop(edit self, number: Int) -> Rule? {
 
 // Asking comes before fighting, and fighting before watching. Returns none if no rule fits.
 pub fn Plan.ruling(self, fire: Fire) -> Ruling? {
+  claim result?.action == decision(self, fire)
+
+  // It names the lowest of the rules that say so.
+  claim if result is some(Ruling { action, number }) {
+    1 <= number <= @rules.size and every at, rule in @rules[..number] {
+      (rule.action == action and is_fit(rule, fire, fire.day)) == (at == number - 1)
+    }
+  }
+
   if @rules.is_empty() { return none }
   today = Sighting.of(fire, fire.day)
   @first_to(:ask, today) else @first_to(:fight, today) else @first_to(:watch, today)
@@ -100,10 +114,73 @@ fn Plan.first_to(self, action: Action, today: Sighting) -> Ruling? {
 pub fn Plan.newly_fitting(self, fire: Fire) -> Int? {
   require fire.day > 0
 
+  claim (result is none) == not has_news(self, fire)
+
   if @rules.is_empty() { return none }
   (today, yesterday) = (Sighting.of(fire, fire.day), Sighting.of(fire, fire.day - 1))
   at = try @rules.find_where(
     rule => rule.action != :watch and rule.fits(today) and not rule.fits(yesterday)
   )
   at + 1
+}
+
+// The claims' terms are written from the rules, and share nothing with the code that they check.
+pub spec fn decision(plan: Plan, fire: Fire) -> Action? {
+  if says(plan, :ask, fire) { return :ask }
+  if says(plan, :fight, fire) { return :fight }
+  if says(plan, :watch, fire) { :watch } else { none }
+}
+
+// A rule with this action fits today.
+pub spec fn says(plan: Plan, action: Action, fire: Fire) -> Bool {
+  any rule in plan.rules { rule.action == action and is_fit(rule, fire, fire.day) }
+}
+
+// A fight or ask rule fits today that didn't yesterday.
+pub spec fn has_news(plan: Plan, fire: Fire) -> Bool {
+  any rule in plan.rules {
+    rule.action != :watch and is_fit(rule, fire, fire.day) and not is_fit(rule, fire, fire.day - 1)
+  }
+}
+
+spec fn is_fit(rule: Rule, fire: Fire, day: Int) -> Bool {
+  wind = fire.weather.winds.get(day) else return false
+  (fuel, force) = (Int(fire.weather.dryness), Int(wind.strength))
+  if rule.action == :watch {
+    (if rule.area is some(area) { is_all_in(area, fire, day) })
+      and (if rule.dryness is some(most) { fuel <= Int(most) })
+      and (if rule.wind is some(most) { force <= Int(most) })
+      and not is_at_our_doors(fire, day)
+  } else {
+    (if rule.area is some(area) { is_any_in(area, fire, day) })
+      and (if rule.dryness is some(least) { fuel >= Int(least) })
+      and (if rule.wind is some(least) { force >= Int(least) })
+      and (if rule.needs_crowns { is_aloft(fire, day) })
+      and (if rule.needs_doors { is_at_our_doors(fire, day) })
+  }
+}
+
+spec fn is_all_in(area: Area, fire: Fire, day: Int) -> Bool {
+  every spot, burn in fire.burns { burn.day != day or area.has(spot) }
+}
+
+spec fn is_any_in(area: Area, fire: Fire, day: Int) -> Bool {
+  any spot, burn in fire.burns { burn.day == day and area.has(spot) }
+}
+
+spec fn is_aloft(fire: Fire, day: Int) -> Bool {
+  any _, burn in fire.burns { burn.day == day and burn.flame != :surface }
+}
+
+pub spec fn is_at_our_doors(fire: Fire, day: Int) -> Bool {
+  any spot, burn in fire.burns { burn.day == day and is_by_a_standing_home(fire, spot, day) }
+}
+
+spec fn is_by_a_standing_home(fire: Fire, spot: Spot, day: Int) -> Bool {
+  any home: Spot {
+    fire.land.at(home).ground == :homes
+      and (if fire.burns.get(home) is some(burn) { burn.day >= day })
+      and -1 <= home.column - spot.column <= 1
+      and -1 <= home.row - spot.row <= 1
+  }
 }

@@ -7,7 +7,7 @@ import ./game { Choice, Event, Game }
 import ./grid { Spot }
 import ./maps
 import ./orders { Orders, Outcome }
-import ./plan { Plan, Ruling }
+import ./plan { Plan, Ruling, decision, is_at_our_doors, says }
 import ./report
 import ./story
 import ./views
@@ -71,12 +71,21 @@ fn Session.prompt(self) -> Text {
 }
 
 fn Session.obey(edit self, command: Command) -> List<Text> {
-  // A fire gets only an answer that the player has typed: now, for this run of years or as a rule.
-  claim before Game.respond(_, choice) {
-    command == :respond(choice)
-      or (command is :next(_, standing) and standing == choice)
-      or (command is :respond(_) and old @standing == choice)
-      or (old @plan).rules.any(rule => rule.action.name == choice.name)
+  // A fire gets only an answer that the player has typed: now, as a rule or for this run of years.
+  claim before Game.respond(game, choice, _, is_for_one_day) {
+    (command == :respond(choice) and Game.respond never called)
+      or (is_for_one_day and match command {
+        :next(_, standing) => is_provided_for(game, choice, old @plan, standing)
+        :respond(_) => is_provided_for(game, choice, old @plan, old @standing)
+        else => false
+      })
+  }
+
+  // Any answer but the line's own is to a fire that has struck since the line was typed. So nothing
+  // answers for the warden about a fire that was waiting at the prompt.
+  claim before Game.respond(_, choice, rules, _) {
+    (command == :respond(choice) and Game.respond never called and rules == old @plan)
+      or last Game.advance returned :struck
   }
 
   // An answer to one fire never becomes a standing one.
@@ -157,6 +166,16 @@ fn Session.obey(edit self, command: Command) -> List<Text> {
   }
 }
 
+// The plan says to do this today, or else no rule fits and the standing answer does.
+spec fn is_provided_for(game: Game, choice: Choice, rules: Plan, standing: Choice?) -> Bool {
+  game.phase is :deciding(fire) and match decision(rules, fire) {
+    some(:ask) => false
+    some(:fight) => choice == :fight
+    some(:watch) => choice == :watch
+    none => standing == choice
+  }
+}
+
 fn Session.insist_on_spring(self) {
   if @game.phase is :deciding(_) { fail Mistake { advice: "There's a fire to see to first." } }
   if @game.phase is :over(_) { fail Mistake { advice: "You're no longer the warden." } }
@@ -169,6 +188,13 @@ fn Session.stop_skipping(edit self) {
 
 // Goes on until the game needs the player.
 fn Session.carry_on(edit self) -> List<Text> {
+  claim before Game.respond(game, choice, _, is_for_one_day) {
+    is_for_one_day and is_provided_for(game, choice, old @plan, old @standing)
+  }
+
+  // It answers only fires that strike as it goes, and never one that's waiting for the warden.
+  claim before Game.respond { last Game.advance returned :struck }
+
   var lines = List<Text>()
   loop {
     invariant @standing is none or @standing == old @standing
@@ -185,6 +211,19 @@ fn Session.carry_on(edit self) -> List<Text> {
 
 // Takes a new fire a day at a time, until it's out or has been put to the warden.
 fn Session.follow_plan(edit self) -> List<Text> {
+  // Without a standing answer to do so, it never watches a fire that's at our doors, and sends
+  // crews only on a day when a fight rule fits.
+  claim before Game.respond(game, choice) {
+    old @standing == choice
+      or (game.phase is :deciding(fire) and match choice {
+        :watch => not is_at_our_doors(fire, fire.day)
+        :fight => says(old @plan, :fight, fire)
+      })
+  }
+
+  // It gives no answer once it has asked the warden.
+  claim before Game.respond { Session.ask_about_fire never called }
+
   var lines = List<Text>(), news = Event.struck
   while @game.phase is :deciding(fire) {
     choice: Choice = match @plan.ruling(fire) {
