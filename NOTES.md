@@ -1,7 +1,8 @@
 # Notes
 
 ## Open questions
-There are none.
+- For a rule of my plan, does a home that this same fire burned on an earlier day still count as
+  "our doors"? For now it doesn't, since it's no longer standing and the map shows it burned.
 
 ## Rules that must always hold
 1. Fire spreads only through fuel, or by windblown embers from a burning patch.
