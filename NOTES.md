@@ -1,8 +1,11 @@
 # Notes
 
 ## Open questions
-- For a rule of my plan, does a home that this same fire burned on an earlier day still count as
-  "our doors"? For now it doesn't, since it's no longer standing and the map shows it burned.
+- If a burn that I ordered just once burns homes or kills the old tree, and I then let crews go,
+  should the overdue standing burns wait? For now they go ahead, since rule 9 was given about the
+  losses of standing burns.
+- Does an order that isn't needed "go ahead", for rule 14? For now it does, since letting crews go
+  is also to make it next due its own interval from this year. That date is all that it changes.
 
 ## Rules that must always hold
 1. Fire spreads only through fuel, or by windblown embers from a burning patch.
@@ -22,6 +25,8 @@
 11. Once I've been asked about a fire, nothing answers for me.
 12. A plan changes only who answers. A fire that's watched throughout ends as it would have, and with
     no rules the game is as it is without a plan.
+13. Letting crews go never carries out an order that isn't due, and none twice in one spring.
+14. If I let crews go and no order goes ahead, only my crews and my money change.
 
 ## Other rules
 - A tenure ends after 100 years, when the last home burns, or on `quit`. The end of input just exits.
@@ -62,8 +67,13 @@
 - A job pays only for the patches that it would change. A planned burn brings its own two crews.
 - A standing order that's short of money waits, and the longest overdue goes first. A standing burn
   waits out a drought, but one that's ordered just once may go ahead.
+- When `crews` leaves me with fewer crews than I had, each overdue standing order is tried again at
+  once, just as at the start of a spring. Those that fell due in one year go as `orders` lists them.
+- An order that I give again is a new one, and is due at once, even if the one that it replaces was
+  carried out this spring.
 - Once a standing burn has burned homes or killed the old tree, that spring's other standing burns
-  wait, whatever they would cost, and stay overdue. Standing thinning goes ahead, and so does any
+  wait, whatever they would cost, and stay overdue, even if I let crews go. That's so too if it was
+  lit as I gave its order, or I've since canceled it. Standing thinning goes ahead, and so does any
   burn that I then order at the prompt.
 - A run of years (`next 10`) and its standing answer end together, and early if homes burn or the old
   tree dies. A standing answer also answers the lookout's calls, and so uses them up, until an ask
