@@ -2,7 +2,7 @@
 import ./budget { Shortfall }
 import ./forest { is_harmless }
 import ./game { Event, Game }
-import ./weather { Years }
+import ./weather { Year, Years }
 import ./work { Job, NothingToDo }
 
 pub data Order { job: Job, interval: Years, due: Int }
@@ -14,7 +14,10 @@ pub type Outcome =
   | waits_for_rain(Job)
   | waits_after_loss(Job)
 
-pub type Orders { pub readonly list: List<Order> = [] }
+pub type Orders {
+  pub readonly list: List<Order> = [],
+  loss_year: Year? = none,  // when a standing burn last burned homes or killed the old tree
+}
 
 pub fn Orders.new() -> Orders { Orders {} }
 
@@ -22,6 +25,7 @@ pub fn Orders.new() -> Orders { Orders {} }
 pub fn Orders.give(edit self, job: Job, interval: Years, edit game: Game) -> Outcome {
   var order = Order { job, interval, due: game.forest.year }
   outcome = order.attempt(edit game)
+  if outcome.is_loss(game) { @loss_year = game.forest.year }
   @list.retain(other => other.job != job)
   @list.push(order)
   outcome
@@ -39,25 +43,30 @@ pub fn Orders.carry_out(edit self, edit game: Game) -> List<Outcome> {
     is_harmless(game.forest, index)
   }
 
-  var outcomes = List<Outcome>(), has_lost = false
+  var outcomes = List<Outcome>()
   for at in List.filled_by(@list.size, at => at).sorted_by(at => @list[at].due) {
     invariant every index in (old game).forest.fires.size..game.forest.fires.size {
-      is_harmless(game.forest, index) or (has_lost and index == game.forest.fires.size - 1)
+      is_harmless(game.forest, index)
+        or (@loss_year == game.forest.year and index == game.forest.fires.size - 1)
     }
 
     // A burn that escapes can end the game.
     if @list[at].due > game.forest.year or game.phase is not :spring { break }
-    outcome = if has_lost and @list[at].job.task == :burn {
+    outcome = if @loss_year == game.forest.year and @list[at].job.task == :burn {
       Outcome.waits_after_loss(@list[at].job)
     } else {
       @list[at].attempt(edit game)
     }
 
-    if outcome is :done(:fire_out(index)) and game.forest.is_loss(index) { has_lost = true }
+    if outcome.is_loss(game) { @loss_year = game.forest.year }
     outcomes.push(outcome)
   }
 
   outcomes
+}
+
+fn Outcome.is_loss(self, game: Game) -> Bool {
+  self is :done(:fire_out(index)) and game.forest.is_loss(index)
 }
 
 fn Order.attempt(edit self, edit game: Game) -> Outcome {

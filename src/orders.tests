@@ -111,6 +111,32 @@ test "after a loss, and only then, each burn that's due waits at no cost, whatev
   expect homes > 0 and trees > 0
 }
 
+test "a loss holds up the burns for the rest of that spring, however its burn was lit" {
+  // With this start, burning V7-V12 again in year 7 takes homes.
+  var game = Game.new(168), orders = Orders {}
+  (risky, dear) = (job(:burn, "v7-v12"), job(:burn, "a1-x14"))
+  _ = orders.give(risky, 6, edit game)
+  _ = game.do_job(job(:burn, "c10-d11"))
+  game.play_until(7, :fight)
+  expect orders.give(dear, 6, edit game) is :waits_for_money(_, _)
+  if each(false, true) {
+    _ = orders.give(risky, 6, edit game)
+  } else {
+    _ = orders.carry_out(edit game)
+  }
+
+  expect game.forest.land.homes() == 35
+  expect orders.carry_out(edit game) == [:waits_after_loss(dear)]
+
+  // Neither a harmless burn nor canceling the order that did the harm lifts the hold.
+  _ = orders.cancel(if orders.list[0].job == risky { 1 } else { 2 })
+  expect orders.give(job(:burn, "c10"), 6, edit game) is :done(_)
+  expect orders.carry_out(edit game) == [:waits_after_loss(dear)]
+
+  game.play_until(8, :fight)
+  expect orders.carry_out(edit game) is [:waits_for_money(_, _)]
+}
+
 // These hold the game's balance in place, over twenty mountains.
 data Losses { homes: Int = 0, crowns: Int = 0, early_crowns: Int = 0, old_trees: Int = 0 }
 
