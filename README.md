@@ -41,6 +41,14 @@ or next to one:
 That call can come too late, since an ember may land on a home with no fire beside it, and a strike
 next to a home may have lit it by day 2. A fire that's out brings no call.
 
+### Putting saved wages to work
+
+A standing order that's short of money waits, and is overdue. When `crews` leaves you with fewer
+crews than you had, each overdue order is tried again at once, the longest overdue first, just as
+at the start of a spring. So a burn still waits out a drought, and still waits if a standing burn
+has burned homes or killed the old tree that spring. What the orders spend is gone, so you may not
+be able to hire the crews back that year.
+
 ### A fire plan
 
 A plan answers lightning fires for you. `plan fight`, `plan watch` and `plan ask` each add a rule,

@@ -6,7 +6,8 @@ In spring
   burn U7-V12 every 8
                     a standing order, to thin or burn now and every 8 years;
                     it waits if money is short, and a burn waits out a drought
-  crews 3           keep this many crews, at $15k each a year
+  crews 3           keep this many crews, at $15k each a year; let some go,
+                    and the overdue standing orders are tried again at once
   next              go on into summer (n for short)
   next 10           go through ten years, stopping only for lightning
   next 10 watch     the same, watching every fire (or: next 10 fight)

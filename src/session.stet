@@ -141,8 +141,7 @@ fn Session.obey(edit self, command: Command) -> List<Text> {
     }
     :crews(count) => {
       @insist_on_spring()
-      @game.set_crews(count)
-      []
+      @set_crews(count)
     }
     :next(years, standing) => {
       @insist_on_spring()
@@ -179,6 +178,13 @@ spec fn is_provided_for(game: Game, choice: Choice, rules: Plan, standing: Choic
 fn Session.insist_on_spring(self) {
   if @game.phase is :deciding(_) { fail Mistake { advice: "There's a fire to see to first." } }
   if @game.phase is :over(_) { fail Mistake { advice: "You're no longer the warden." } }
+}
+
+// The wages that are saved go to the orders that are overdue.
+fn Session.set_crews(edit self, count: Crews) -> List<Text> {
+  had = @game.budget.crews
+  @game.set_crews(count)
+  if count < had { @carry_out_orders() } else { [] }
 }
 
 fn Session.stop_skipping(edit self) {
@@ -265,8 +271,14 @@ fn Session.begin_year(edit self, crews_before: Crews) -> List<Text> {
   var lines = List<Text>()
   crews = @game.budget.crews
   if crews < crews_before { lines.push(report.layoff(crews_before, crews)) }
-  for outcome in @orders.carry_out(edit @game) { lines += @tell_of_order(outcome) }
+  lines += @carry_out_orders()
   @tell_of_spring(briefing) + lines
+}
+
+fn Session.carry_out_orders(edit self) -> List<Text> {
+  var lines = List<Text>()
+  for outcome in @orders.carry_out(edit @game) { lines += @tell_of_order(outcome) }
+  lines
 }
 
 fn Session.tell_of_order(edit self, outcome: Outcome) -> List<Text> {

@@ -525,6 +525,141 @@ test "a planned burn ignores the plan" {
   expect planned.say("burn U7-V12") == plain.say("burn U7-V12")
 }
 
+fn after(seed: Int, lines: [Text]) -> Session {
+  var session = Session.new(seed)
+  for line in lines { _ = session.say(line) }
+  session
+}
+
+test "an overdue order is tried again when crews are let go, and not when they're kept, hired or refused" {
+  var session = after(7, ["crews 4", "burn U6-X13 every 8"])
+  expect session.answer("crews 3")
+    == "The order to burn U6-X13 waits: it costs $78k, and you have $55k."
+  expect session.answer("crews 3") == "" and session.answer("crews 4") == ""
+  expect session.answer("crews 9") == "That costs $75k, and you have $40k left this year."
+  expect session.say("crews 1") == """
+    Fire 1, at U6-X13, a planned burn: 26 patches.
+    > $7k to spend, and 1 crew paid. Thin, burn, crews or next?
+    """
+  expect session.answer("orders") == "1. burn U6-X13 every 8: next in 1919, and $6k as it stands"
+  expect session.answer("crews 2") == "That costs $15k, and you have $7k left this year."
+}
+
+test "the longest overdue order has first call on the wages, and keeps its number" {
+  var session = after(1, ["crews 4", "burn V6-V14 every 2", "burn C3-F5 every 6"])
+  for line in ["next 1 watch", "crews 5", "next 1 watch"] { _ = session.say(line) }
+  expect session.answer("crews 3") == """
+    Fire 4, at C3-F5, a planned burn: 13 patches.
+    The order to burn V6-V14 waits: it costs $30k, and you have $8k.
+    """
+  expect session.answer("orders") == """
+    1. burn V6-V14 every 2: overdue, and $30k as it stands
+    2. burn C3-F5 every 6: next in 1919, and $6k as it stands
+    """
+}
+
+test "orders of one year are tried as they're listed, and a cheap one may pass a dear one" {
+  var session = after(1, ["crews 6"])
+  for area in ["A1-X14", "K3-L4", "C10-D12", "V7-V10"] { _ = session.say("burn {area} every 5") }
+  _ = session.say("cancel 2")
+  expect session.answer("crews 5") == """
+    The order to burn A1-X14 waits: it costs $909k, and you have $25k.
+    Fire 1, at C10-D12, a planned burn: 7 patches.
+    The order to burn V7-V10 waits: it costs $18k, and you have $1k.
+    """
+  expect session.answer("orders") == """
+    1. burn A1-X14 every 5: overdue, and $888k as it stands
+    2. burn C10-D12 every 5: next in 1916, and $6k as it stands
+    3. burn V7-V10 every 5: overdue, and $18k as it stands
+    """
+}
+
+test "saved wages pay for thinning in a drought, but a burn still waits" {
+  var session = after(10, ["crews 6", "burn V7-V12 every 8", "thin V7-V12 every 10"])
+  expect session.answer("crews 4") == """
+    The order to burn V7-V12 waits for the drought to end.
+    Thinned 5 patches at V7-V12.
+    """
+  expect session.answer("orders") == """
+    1. burn V7-V12 every 8: overdue, and $24k as it stands
+    2. thin V7-V12 every 10: next in 1921, and $0k as it stands
+    """
+}
+
+test "with no order overdue, letting crews go prints only the prompt" {
+  var session = after(11, ["crews 4"])
+  expect session.answer("crews 3") == ""
+  for line in ["burn V7-V9 every 1", "burn C10-D10 every 3"] { _ = session.say(line) }
+  expect session.answer("crews 2") == ""
+  expect session.say("next 1 watch").contains("Fire 3, at V7-V9, a planned burn: 2 patches.")
+  expect session.say("crews 1") == "> $74k to spend, and 1 crew paid. Thin, burn, crews or next?"
+  expect session.answer("orders") == """
+    1. burn V7-V9 every 1: next in 1913, and $6k as it stands
+    2. burn C10-D10 every 3: next in 1914, and $12k as it stands
+    """
+}
+
+test "no order is tried during a fire, and a burn that saved wages pay for is mapped if it escapes" {
+  var session = after(494, ["crews 5", "burn U7-V12 every 8", "next"])
+  expect session.answer("crews 1") == "There's a fire to see to first."
+  _ = session.say("fight")
+  expect session.outline("crews 3") == """
+    (map)
+    Fire 2, at U7-V12, a planned burn that ESCAPED: 21 patches.
+    > $17k to spend, and 3 crews paid. Thin, burn, crews or next?
+    """
+  expect session.answer("orders") == "1. burn U7-V12 every 8: next in 1920, and $6k as it stands"
+}
+
+test "an order that's tried again is priced as the land now stands, and is done just once" {
+  var session = after(10, ["crews 6", "thin V7-V12 every 10", "thin V7-V8"])
+  expect session.say("crews 5") == """
+    Thinned 3 patches at V7-V12.
+    > $5k to spend, and 5 crews paid. Thin, burn, crews or next?
+    """
+  expect session.answer("crews 4") == ""
+  expect session.answer("orders") == "1. thin V7-V12 every 10: next in 1921, and $0k as it stands"
+}
+
+test "an order that's no longer needed when it's tried again is next due its interval from now" {
+  var session = after(7, ["crews 6", "thin Q14-T14 every 5", "thin Q14-S14 every 9"])
+  expect session.answer("crews 4") == """
+    Thinned 4 patches at Q14-T14.
+    There's no need to thin Q14-S14 this time.
+    """
+  expect session.answer("orders").contains("2. thin Q14-S14 every 9: next in 1920")
+}
+
+test "letting crews go doesn't light a burn that waits after a loss" {
+  var session = after_a_standing_loss(["burn C10-D11 every 6"]).0
+  expect session.answer("crews 1") == "The order to burn C10-D11 waits, after that loss."
+}
+
+test "a loss that saved wages paid for holds up the other burns, however many more crews go" {
+  var session =
+    after(38, ["next 10 fight", "crews 7", "burn V7-V12 every 8", "burn C10-D11 every 8"])
+  expect session.answer("crews 4") == """
+    Fire 9, at V7-V12, a planned burn: 7 patches. 5 HOMES BURNED.
+    The order to burn C10-D11 waits, after that loss.
+    """
+  expect session.answer("crews 1") == "The order to burn C10-D11 waits, after that loss."
+}
+
+test "the loss of a burn that was ordered just once holds up no standing burn" {
+  var session = after(962, ["next 10 fight", "crews 5", "burn C10-F12 every 8"])
+  expect session.answer("burn V7-V12").ends_with("5 HOMES BURNED.")
+  expect session.answer("crews 1").ends_with("Fire 6, at C10-F12, a planned burn: 12 patches.")
+}
+
+test "if saved wages pay for a burn that takes the last home, the tenure ends at once" {
+  var session = Session.new(1018)
+  for _ in 0..37 { _ = session.say("next 1 fight") }
+  for line in ["crews 7", "burn V7-X12 every 8", "thin C10-D11 every 8"] { _ = session.say(line) }
+  text = session.say("crews 1")
+  expect text.starts_with("Fire 48, at V7-X12, a planned burn: 12 patches. 5 HOMES BURNED.\n\n===")
+  expect text.count("In 1948 the last home burns") == 1 and not text.contains("C10-D11")
+}
+
 // Anything that a player might type, with areas small enough to be paid for.
 type Typed =
   | job(Task, corner: Spot, across: Few, down: Few, interval: Few)
