@@ -27,6 +27,12 @@ done > moves
 "$PROGRAM" --seed 7 < moves > out
 expect_text out 'The century is over.'
 
+# The same orders, with crews hired and let go again in every spring.
+grep every moves > orders
+{ cat orders; for _ in $(seq 200); do printf 'crews 3\ncrews 2\ncrews 1\ncrews 3\nnext 1 fight\nfight\n'; done; } > moves
+"$PROGRAM" --seed 7 < moves > out
+expect_text out 'The century is over.'
+
 # A long plan, with a rule about each patch in each wind. It fights every strike, so it never asks.
 for column in A B C D E F G H I J K L M N O P Q R S T U V W X; do
   for row in $(seq 14); do

@@ -1,0 +1,169 @@
+// Plays random springs, and checks each `crews` against a slow model that's written from the rules.
+import random { Rng }
+import ./budget { Crews, Shortfall }
+import ./game { Game }
+import ./samples
+import ./session { Session }
+import ./work { Job, NothingToDo, Task }
+
+data Standing { job: Job, interval: Int, due: Int }
+
+type Result = done | loss | not_needed | too_dear | drought | held
+
+type Model {
+  game: Game,
+  orders: List<Standing> = [],
+  has_lost: Bool = false,  // to a standing burn, this spring
+}
+
+fn Model.try_order(edit self, at: Size, is_in_person: Bool) -> Result {
+  job = @orders[at].job
+  if job.task == :burn and @has_lost and not is_in_person { return :held }
+  if job.task == :burn and @game.season.climate == :drought { return :drought }
+  (homes, had_tree) = (@game.forest.land.homes(), @game.forest.is_tree_alive())
+  var result = Result.done
+  _ = @game.do_job(job) catch failure {
+    if failure is Shortfall(_) { return :too_dear }
+    result = :not_needed
+    :ended
+  }
+
+  @orders[at].due = @game.forest.year + @orders[at].interval
+  if @game.forest.land.homes() == homes and @game.forest.is_tree_alive() == had_tree {
+    return result
+  }
+
+  @has_lost = true
+  :loss
+}
+
+fn Model.try_overdue(edit self) -> List<Result> {
+  var results = List<Result>()
+  for year in 1..=@game.forest.year {
+    for at in 0..@orders.size {
+      if @orders[at].due == year and @game.phase is :spring { results.push(@try_order(at, false)) }
+    }
+  }
+
+  results
+}
+
+fn Model.give(edit self, job: Job, interval: Int) {
+  @orders.retain(order => order.job != job)
+  @orders.push(Standing { job, interval, due: @game.forest.year })
+  _ = @try_order(@orders.size - 1, true)
+}
+
+fn Model.set_crews(edit self, count: Crews) -> List<Result> {
+  had = @game.budget.crews
+  @game.set_crews(count) catch _ { return [] }
+  if count < had { @try_overdue() } else { [] }
+}
+
+fn Model.next_year(edit self) {
+  @game.play_until(@game.forest.year + 1, :fight)
+  @has_lost = false
+  _ = @try_overdue()
+}
+
+fn Model.listing(self) -> List<Text> {
+  List.filled_by(@orders.size, at => {
+    order = @orders[at]
+    timing = if order.due > @game.forest.year { "next in {1910 + order.due}" } else { "overdue" }
+    "{at + 1}. {order.job.name()} every {order.interval}: {timing}"
+  })
+}
+
+// What a reply says became of each order. A fire's summary may be wrapped.
+fn told(reply: [Text]) -> List<Result> {
+  var reports = List<Text>()
+  for line in reply.filter(row => not row.starts_with(" ") and not row.starts_with("> ")) {
+    if ["Fire ", "Th"].any(start => line.starts_with(start)) {
+      reports.push(line)
+    } else if not reports.is_empty() {
+      reports[reports.size - 1] += " {line}"
+    }
+  }
+
+  reports.filter_map(text => result_in(text))
+}
+
+fn result_in(text: Str) -> Result? {
+  if text.contains("HOMES") or text.contains("KILLED") { return :loss }
+  if text.starts_with("Fire ") or text.starts_with("Thinned ") { return :done }
+  if text.starts_with("There's no need") { return :not_needed }
+  if text.contains("waits: it costs") { return :too_dear }
+  if text.ends_with("the drought to end.") { return :drought }
+  if text.ends_with("after that loss.") { :held } else { none }
+}
+
+// These overlap, and some are by the homes or the old tree.
+const areas: List<Text> = ["v7-v12", "v8-v9", "u9-v11", "o5-q9", "c10-d11", "c10", "a1-x14"]
+
+fn any_job(edit rng: Rng) -> Job {
+  task: Task = if rng.below(3) == 0 { :thin } else { :burn }
+  Job { task, area: samples.area(areas[rng.below(areas.size)]) }
+}
+
+// A loss ends the standing answer, so the year's later fires are fought in person.
+fn fight_through_a_year(edit session: Session) {
+  _ = session.reply("next 1 fight")
+  while session.game.phase is :deciding(_) { _ = session.reply("fight") }
+}
+
+test "whatever is ordered, crews does what the slow model does, and says so" {
+  set_time_limit(120s)
+  var seen = Set<Result>()
+  for seed in 0..200 {
+    var session = Session.new(seed), model = Model { game: Game.new(seed) }, rng = random.new(seed)
+
+    // The fuel builds up first, so that burns cause losses.
+    for _ in 0..seed % 80 {
+      fight_through_a_year(edit session)
+      model.next_year()
+    }
+
+    // With the grant tied up in wages, the four orders that come first have to wait.
+    if model.game.phase is not :spring { continue }
+    most = u8(model.game.budget.grant / 15)
+    _ = session.reply("crews {most}")
+    _ = model.set_crews(most)
+
+    for step in 0..100 {
+      if model.game.phase is not :spring { break }
+      match if step < 4 { 3 } else { rng.below(10) } {
+        0 => {
+          fight_through_a_year(edit session)
+          model.next_year()
+        }
+        1 => {
+          job = any_job(edit rng)
+          _ = session.reply(job.name())
+          _ = model.game.do_job(job) catch _ { :ended }
+        }
+        2 => {
+          _ = session.reply("cancel 1")
+          if not model.orders.is_empty() { _ = model.orders.remove(0) }
+        }
+        3..=5 => {
+          (job, interval) = (any_job(edit rng), rng.between(1, 9))
+          _ = session.reply("{job.name()} every {interval}")
+          model.give(job, interval)
+        }
+        else => {
+          count = u8(1 + rng.below(9))
+          results = model.set_crews(count)
+          lines = session.reply("crews {count}")
+          if model.game.phase is :spring { expect told(lines) == results }
+          seen.extend(results)
+        }
+      }
+
+      expect session.game.budget == model.game.budget and session.game.forest == model.game.forest
+      listed = session.reply("orders").filter(line => line.contains(" as it stands"))
+      expect listed.map(line => "{line.cut(',').0}") == model.listing()
+    }
+  }
+
+  expect seen == Set.of(Result.all)
+}
