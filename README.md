@@ -131,9 +131,16 @@ There's no saved game, but a seed and the same lines replay one exactly.
 - From day 2 on, a watched fire never burns on in or next to a standing home until the lookout has
   called about just that, and you or your standing answer chose to watch. Up to that call, flames
   from next door take no home later than day 2, though an ember may.
-- When a spring's standing orders are carried out, none lights a burn after one has burned a home or
-  killed the old tree. That they're carried out just once a spring, and that a burn which waits
-  costs nothing and stays overdue, are only tested.
+
+**Standing orders**
+- Once a standing burn has burned a home or killed the old tree, no standing order lights a burn on
+  its own for the rest of that spring, even if you let crews go.
+- An order is tried only when it's due. One that's carried out, or isn't needed, is next due its own
+  interval from this year, so it isn't done twice in a spring unless you give it again. Trying the
+  orders changes no order's number, and if they all wait, it changes nothing at all.
+- If you keep your crews, hire more or are refused, no order goes ahead. If you let crews go and no
+  work is paid for, the game changes only in your crews and their wages. That letting them go does
+  try each overdue order, and which goes first, are only tested.
 
 **Your plan**
 - A rule fits just as the table above says. Your plan and your standing answer decide in the order

@@ -73,8 +73,16 @@ pub fn Game.set_crews(edit self, count: Crews) {
   require @phase is :spring
 
   claim if fails { identical(self, old self) } else { @budget.crews == count }
+  claim is_same_but_for_crews(self, old self)
 
   @budget.set_crews(count)
+}
+
+// The money that's left follows from the crews.
+pub spec fn is_same_but_for_crews(now: Game, was: Game) -> Bool {
+  identical(now, Game { ..was, budget: now.budget })
+    and now.budget.grant == was.budget.grant
+    and now.budget.spent == was.budget.spent
 }
 
 pub fn Game.do_job(edit self, job: Job) -> Event {

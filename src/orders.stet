@@ -18,11 +18,19 @@ pub type Orders {
   pub readonly list: List<Order> = [],
   loss_year: Year? = none,  // when a standing burn last burned homes or killed the old tree
 }
+  // Only giving or carrying out orders can change what's known of a loss.
+  claim every method except [give, carry_out] { @loss_year == old @loss_year }
 
 pub fn Orders.new() -> Orders { Orders {} }
 
 // Gives an order, in place of any for the same job, and tries it at once.
 pub fn Orders.give(edit self, job: Job, interval: Years, edit game: Game) -> Outcome {
+  // A loss is remembered, whether it's this order's or an earlier one's.
+  claim if (old self).has_lost(old game) { @has_lost(game) }
+  claim every index in (old game).forest.fires.size..game.forest.fires.size {
+    is_harmless(game.forest, index) or @has_lost(game)
+  }
+
   var order = Order { job, interval, due: game.forest.year }
   outcome = order.attempt(edit game)
   if outcome.is_loss(game) { @loss_year = game.forest.year }
@@ -43,16 +51,45 @@ pub fn Orders.carry_out(edit self, edit game: Game) -> List<Outcome> {
     is_harmless(game.forest, index)
   }
 
+  // That's remembered, so none is lit if the orders are tried again in the same spring.
+  claim every index in (old game).forest.fires.size..game.forest.fires.size {
+    is_harmless(game.forest, index) or @has_lost(game)
+  }
+
+  claim if (old self).has_lost(old game) {
+    @has_lost(game) and game.forest.fires.size == (old game).forest.fires.size
+  }
+
+  // Only an order that's due is tried, and each that goes ahead is due no longer.
+  claim before Order.attempt(order, now) { order.due <= now.forest.year }
+  claim result.count(outcome => outcome.has_gone_ahead())
+    == (old self).due_count(old game) - @due_count(game)
+
+  // Each keeps its number, and at most is put off for its own interval from this year.
+  claim is_put_off(@list, old @list, game.forest.year)
+  claim game.forest.year == (old game).forest.year
+
+  // If none goes ahead nothing changes, and the game changes only by work that's paid for.
+  claim result.any(outcome => outcome.has_gone_ahead())
+    or (self == old self and identical(game, old game))
+  claim game.budget.spent > (old game).budget.spent
+    or (identical(game, old game) and not result.any(outcome => outcome is :done(_)))
+  claim every outcome in result { outcome is not :done(:new_year(_)) }
+
   var outcomes = List<Outcome>()
   for at in List.filled_by(@list.size, at => at).sorted_by(at => @list[at].due) {
     invariant every index in (old game).forest.fires.size..game.forest.fires.size {
-      is_harmless(game.forest, index)
-        or (@loss_year == game.forest.year and index == game.forest.fires.size - 1)
+      is_harmless(game.forest, index) or (@has_lost(game) and index == game.forest.fires.size - 1)
     }
+
+    invariant game.forest.year == (old game).forest.year
+    invariant is_put_off(@list, old @list, game.forest.year)
+    invariant outcomes.count(outcome => outcome.has_gone_ahead())
+      == (old self).due_count(old game) - @due_count(game)
 
     // A burn that escapes can end the game.
     if @list[at].due > game.forest.year or game.phase is not :spring { break }
-    outcome = if @loss_year == game.forest.year and @list[at].job.task == :burn {
+    outcome = if @has_lost(game) and @list[at].job.task == :burn {
       Outcome.waits_after_loss(@list[at].job)
     } else {
       @list[at].attempt(edit game)
@@ -64,6 +101,23 @@ pub fn Orders.carry_out(edit self, edit game: Game) -> List<Outcome> {
 
   outcomes
 }
+
+fn Orders.has_lost(self, game: Game) -> Bool { @loss_year == game.forest.year }
+
+spec fn Orders.due_count(self, game: Game) -> Int {
+  @list.count(order => order.due <= game.forest.year)
+}
+
+// Each order is as it was, or else was due and is now due its interval from this year.
+spec fn is_put_off(now: [Order], was: [Order], year: Int) -> Bool {
+  now.size == was.size and every at, order in was {
+    now[at].job == order.job
+      and now[at].interval == order.interval
+      and (now[at].due == order.due or (order.due <= year and now[at].due == year + order.interval))
+  }
+}
+
+spec fn Outcome.has_gone_ahead(self) -> Bool { self is :done(_) | :not_needed(_) }
 
 fn Outcome.is_loss(self, game: Game) -> Bool {
   self is :done(:fire_out(index)) and game.forest.is_loss(index)
@@ -81,6 +135,18 @@ fn Order.attempt(edit self, edit game: Game) -> Outcome {
 
   claim every index: Size {
     if is_harmless((old game).forest, index) { is_harmless(game.forest, index) }
+  }
+
+  // One that goes ahead is next due its interval from this year, and one that waits stays due.
+  claim @job == old @job and @interval == old @interval
+  claim game.forest.year == (old game).forest.year
+  claim @due == if result.has_gone_ahead() { game.forest.year + @interval } else { old @due }
+
+  // It changes the game only by work that it pays for.
+  claim if result is :done(event) {
+    (event is :thinned(_, _) | :fire_out(_)) and game.budget.spent > (old game).budget.spent
+  } else {
+    identical(game, old game)
   }
 
   // Only the warden in person may gamble on a burn in a drought.

@@ -3,7 +3,7 @@ import ./budget { Crews, Shortfall }
 import ./command { Command, Mistake }
 import ./ending
 import ./fire { Fire }
-import ./game { Choice, Event, Game }
+import ./game { Choice, Event, Game, is_same_but_for_crews }
 import ./grid { Spot }
 import ./maps
 import ./orders { Orders, Outcome }
@@ -182,6 +182,14 @@ fn Session.insist_on_spring(self) {
 
 // The wages that are saved go to the orders that are overdue.
 fn Session.set_crews(edit self, count: Crews) -> List<Text> {
+  // No order is tried unless crews are let go.
+  claim if fails or count >= (old @game).budget.crews {
+    @orders == old @orders and is_same_but_for_crews(@game, old @game)
+  }
+
+  // Unless some work is paid for, the game changes only in its crews and their wages.
+  claim @game.budget.spent > (old @game).budget.spent or is_same_but_for_crews(@game, old @game)
+
   had = @game.budget.crews
   @game.set_crews(count)
   if count < had { @carry_out_orders() } else { [] }
@@ -250,6 +258,8 @@ fn Session.follow_plan(edit self) -> List<Text> {
 }
 
 fn Session.tell(edit self, event: Event) -> List<Text> {
+  claim event is :new_year(_) or identical(@game, old @game)
+
   match event {
     :fizzled(spot) => [report.fizzle(spot)]
     :struck => @ask_about_fire(fire => report.strike(fire))
@@ -276,12 +286,16 @@ fn Session.begin_year(edit self, crews_before: Crews) -> List<Text> {
 }
 
 fn Session.carry_out_orders(edit self) -> List<Text> {
+  claim @game.budget.spent > (old @game).budget.spent or identical(@game, old @game)
+
   var lines = List<Text>()
   for outcome in @orders.carry_out(edit @game) { lines += @tell_of_order(outcome) }
   lines
 }
 
 fn Session.tell_of_order(edit self, outcome: Outcome) -> List<Text> {
+  claim outcome is :done(:new_year(_)) or identical(@game, old @game)
+
   match outcome {
     :done(event) => @tell(event)
     :not_needed(job) => ["There's no need to {job.name()} this time."]
