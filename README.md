@@ -125,22 +125,26 @@ There's no saved game, but a seed and the same lines replay one exactly.
 **Your choices**
 - Lightning that finds fuel waits for a choice, and gets only one that you gave: then, as a rule or
   as a standing answer. Reading what you type, and when a standing answer ends, are only tested.
-- A watched fire never burns on for a day within 3 patches of the village, in the crowns or in a
-  gale, unless it had already come to that when you last chose to watch. A watch rule or a
-  standing answer makes that choice for you.
-- From day 2 on, a watched fire never burns on in or next to a standing home until the lookout has
-  called about just that, and you or your standing answer chose to watch. Up to that call, flames
-  from next door take no home later than day 2, though an ember may.
+- A watched fire that's still burning waits for a choice on the first day that it's within 3 patches
+  of the village, its first day in the crowns and its first day in a gale. A watch rule or a
+  standing answer can make that choice without asking you.
+- It also waits on the first day, from day 2 on, that it's in or next to a standing home. Only you
+  or your standing answer can choose to watch it then, and the lookout won't call about that again.
+  Until that day, a home can be lost only to an ember, or to flames on day 2.
 
 **Standing orders**
 - Once a standing burn has burned a home or killed the old tree, no standing order lights a burn on
-  its own for the rest of that spring, even if you let crews go.
+  its own for the rest of that spring, even if you let crews go. A loss from a burn that you order
+  just once doesn't hold them up.
 - An order is tried only when it's due. One that's carried out, or isn't needed, is next due its own
-  interval from this year, so it isn't done twice in a spring unless you give it again. Trying the
-  orders changes no order's number, and if they all wait, it changes nothing at all.
+  interval from this year, so it isn't done twice in a spring unless you give it again. That's
+  proved for the tries at the start of a spring and after `crews`. For the first try, as you give
+  the order, it's only tested.
+- Trying the orders that are due changes no order's number. If they all wait, it changes nothing.
 - If you keep your crews, hire more or are refused, no order goes ahead. If you let crews go and no
-  work is paid for, the game changes only in your crews and their wages. That letting them go does
-  try each overdue order, and which goes first, are only tested.
+  work is paid for, only your crews and their wages change, and the due date of any order that
+  wasn't needed. That letting them go does try each overdue order, and which goes first, are only
+  tested.
 
 **Your plan**
 - A rule fits just as the table above says. Your plan and your standing answer decide in the order
@@ -161,8 +165,9 @@ waits for one, and that crews put out only what's burning.
 
 **Only tested:** that fires do spread and crown, and how readily; how much a crew does in a day; the
 rest of standing orders; rebuilding; that the lookout makes no needless call, and that neither
-a call nor a plan changes how a watched fire ends; dropping rules; that you aren't asked when a rule
-could answer; which headline a call gets, and which fires get a closing map; that planned burns and
-the rivals ignore your plan; that a loss ends a run of years; that the maps, summaries, `look` and
-the tree's story show what happened; the verdict and the reckoning; and the balance, which is that
-fighting everything costs the forest, watching everything costs homes, and planned burns save both.
+a call nor a plan changes how a watched fire ends; that your plan keeps just the rules that you've
+added and not dropped; that you aren't asked when a rule could answer; which headline a call gets,
+and which fires get a closing map; that planned burns and the rivals ignore your plan; that a loss
+ends a run of years; that the maps, summaries, `look` and the tree's story show what happened; the
+verdict and the reckoning; and the balance, which is that fighting everything costs the forest,
+watching everything costs homes, and planned burns save both.
