@@ -32,3 +32,38 @@ Each is as README.md or NOTES.md says, but could hurt a player.
 
 `orders` also prices a burn that has nothing to light at "$6k as it stands", though it would cost
 nothing. The owner's own examples print that, so I took it as wanted.
+
+## 2027-01-07, of 18df373
+**One minor bug: a tip in README.md is false.** I looked where the review above didn't, on the built
+game:
+- 300 games with random plans that use every condition and change during fires, each beside a twin
+  that a separate model answered a day at a time. Over 31,000 fires, they agreed on every call, its
+  day and headline, who sent the crews and which fires got a map. Each day's spread fit the wind.
+- 300 games beside a separate model of the grant and of rebuilding. `look` at every patch agreed with
+  the layer maps, `map fires`, the briefing and the log, and so did the tree's core and story.
+- 100 games replayed from the seed that they printed, again with CRLF, and again with views and
+  refused orders in between. Also a real terminal, and the owner's 23 examples.
+- 600 games that followed each crown fire from patch to patch, and 600 that guarded the old tree.
+
+### Bug
+1. **README.md says that a crown fire "drops to the ground where the pines are open", and often it
+   doesn't.**
+   - Input: with seed 153, say `next 5 fight`, `map`, `next 1 fight` and `fire 8`.
+   - Right answer: by that tip, the patches that `map` showed as `^` burn only on the ground.
+   - What it did: 29 of them burned in the crowns. `look B3`, and so on back, shows that it ran through
+     seven in a row: F8, E7, E6, D6, C5, C4 and B3. Over 600 games, it stayed aloft in 35% of the
+     31,214 open patches that caught from a crown fire.
+   - It misleads a player who pays for a firebreak. With seed 39, say `thin P6-R8 every 5`,
+     `next 16 fight` and `next 1 fight`. The old tree and all the pines around it are open, and a
+     crown fire runs through them and kills it. That way of guarding it failed in 46 of 300 games,
+     and in none with a standing burn there too.
+   - SPEC.md allows fire from neighboring crowns, and no proved rule is broken. It's the tip and the
+     game that disagree.
+
+### For the owner to decide
+Each is as README.md or NOTES.md says, but could hurt a player.
+1. **Making a standing order rarer carries it out at once.** With seed 7, say `burn U7-V12 every 8`
+   and `next 3 fight`. It's next due in 1919. Say `burn U7-V12 every 20`, and it's lit now, beside
+   the village, for $42k. There's no other way to change an interval. Should there be?
+2. **Ctrl-D ends a tenure without a word.** There's no reckoning and no saved game, and only the
+   opening line gave the seed. Should the end of input at a terminal act as `quit` does?
