@@ -456,6 +456,23 @@ test "an ask rule takes one fire from a standing answer, whose run goes on after
   expect session.game.forest.year == 4 and session.game.phase == :spring
 }
 
+test "a fire that a standing answer has watched at our doors is put to me with that call" {
+  (seed, rule, day) = each((738, "ask strong", 8), (325, "ask crowns", 4))
+  var session = with_plan(seed, [rule])
+  expect session.say("next 1 watch")
+    .starts_with("\nThe lookout calls on day {day}: the fire is at our doors!\n")
+  expect session.outline("watch").starts_with("(map)\nFire 1, at ")
+}
+
+test "a fire that has left our doors when it's put to me brings that call as it comes back" {
+  var session = with_plan(1000, ["ask strong"])
+  expect session.say("next 1 watch")
+    .starts_with("\nThe lookout calls on day 5: rule 1 of your plan applies!\n")
+  expect session.say("watch")
+    .starts_with("\nThe lookout calls on day 6: the fire is at our doors!\n")
+  expect session.say("fight").contains("Fire 1, at W13, fought from day 6: 18 patches. 5 HOMES")
+}
+
 test "while I watch, the lookout calls when a fight or ask rule begins to fit, and sends no crews" {
   var session = with_plan(388, ["fight S1-X14", "ask strong"])
   expect session.say("next").starts_with("\nLightning strikes N11")
