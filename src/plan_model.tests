@@ -61,10 +61,12 @@ fn Wish.fits(self, fire: Fire, day: Int) -> Bool {
     and (@extra is :plain | :crowns or is_at_doors(fire, day))
 }
 
+const at_our_doors = "the fire is at our doors"
+
 // The lookout's own reasons that hold on this day, the gravest first.
 fn reasons(fire: Fire, day: Int) -> List<Text> {
   var found = List<Text>()
-  if day > 0 and is_at_doors(fire, day) { found.push("the fire is at our doors") }
+  if day > 0 and is_at_doors(fire, day) { found.push(at_our_doors) }
   if burning(fire, day).any(spot => grid.village.any(home => home.distance_to(spot) <= 3)) {
     found.push("the fire is closing on the village")
   }
@@ -84,7 +86,9 @@ fn story(fire: Fire, wishes: [Wish], standing: Choice?, patience: Int) -> Story 
     if burning(fire, day).is_empty() { break }
     reason = reasons(fire, day).first_where(each => not used.has(each))
     var news: Text? = if reason is some(words) { "{words}" } else { none }
-    used += reasons(fire, day)
+
+    // The call about our doors is used up only when it's made.
+    used += reasons(fire, day).filter(each => each != at_our_doors)
 
     if told.was_asked {
       fresh = wishes.find_where(
@@ -105,6 +109,7 @@ fn story(fire: Fire, wishes: [Wish], standing: Choice?, patience: Int) -> Story 
     }
 
     told.was_asked = true
+    if news == at_our_doors { used.push(at_our_doors) }
     told.lines += if day == 0 {
       ["(strike)", "(map)"]
     } else {
@@ -225,6 +230,57 @@ test "whole centuries under a plan go as the model says, and bring every kind of
   for words in ["sends the", "no rule", "rule 3", "rule 4", "doors", "closing", "crowns", "gale"] {
     expect printed.any(line => line.contains(words))
   }
+}
+
+// Each of these takes some fires from a standing answer, late in their lives.
+fn late_questions() -> List<Wish> {
+  by_the_village = (Spot { column: 19, row: 4 }, Spot { column: 21, row: 6 })
+  [wish(:ask, wind: 2), wish(:ask, :crowns), Wish { ..wish(:ask), corners: by_the_village }]
+}
+
+test "fires that I take over from a standing answer go as the model says" {
+  set_time_limit(120s)
+  question = late_questions()[each(0..3)]
+  for seed in 0..40 {
+    _ = expect_as_modeled(seed, [question], List.filled(40, :watch), 99)
+  }
+}
+
+test "once a fire is put to me, it never burns on at our doors unless I've been told so" {
+  set_time_limit(120s)
+  question = late_questions()[each(0..3)]
+  var late_calls = 0
+  for seed in 0..40 {
+    var session = Session.new(seed), told_of = Set<Int>()
+    _ = give(edit session, [question])
+    while session.game.forest.year <= 40 and session.game.phase is not :over(_) {
+      var lines = session.reply("next 1 watch")
+      while session.game.phase is :deciding(waiting) {
+        (seen, index) = (copy waiting, session.game.forest.fires.size)
+        if lines.any(line => line.contains(at_our_doors)) {
+          expect not told_of.has(index) and is_at_doors(seen, seen.day)
+          told_of.add(index)
+          if seen.burns.any((_, burn) => 0 < burn.day < seen.day and is_at_doors(seen, burn.day)) {
+            late_calls += 1
+          }
+        }
+
+        lines = session.reply("watch")
+        fire = session.game.forest.fires.get(index) else burning_now(session.game)
+        for day in max(seen.day, 1)..fire.day {
+          expect told_of.has(index) or not is_at_doors(fire, day)
+        }
+      }
+    }
+  }
+
+  // These fires had been at our doors before I took over.
+  expect late_calls > 0
+}
+
+fn burning_now(game: Game) -> Fire {
+  :deciding(fire) = game.phase else panic("no fire is burning")
+  fire
 }
 
 test "fires that are watched throughout end as they would have, whoever does the watching" (
