@@ -27,6 +27,8 @@
     no rules the game is as it is without a plan.
 13. Letting crews go never carries out an order that isn't due, and none twice in one spring.
 14. If I let crews go and no order goes ahead, only my crews and my money change.
+15. Once a fire has been put to me, it never burns on at our doors, from day 2 on, unless the lookout
+    has told me so.
 
 ## Other rules
 - A tenure ends after 100 years, when the last home burns, or on `quit`. The end of input just exits.
@@ -43,19 +45,19 @@
 - The lookout offers the choice again, once each, when a watched fire comes within 3 patches of the
   village, reaches the crowns or meets a gale. Two of those on one day make one call, and one
   that's already so at the strike makes none.
-- It also calls, once a fire, on the first day from day 2 on that a watched fire is in or next to a
-  standing home, corners included, even if the strike was. That call stands for any other reason
-  that arises that day. Burned homes don't count until they're rebuilt, and a fire that's out brings
-  no call.
+- Once a fire is put to me, that day included, it also calls on the first day from day 2 on that the
+  fire is in or next to a standing home, corners included, even if the strike was. That call comes
+  once a fire, and stands for any other reason that arises that day. Burned homes don't count until
+  they're rebuilt, and a fire that's out brings no call.
 - A rule of my plan is the same as another if it prints the same. Giving it again only prints it,
   with the number that it has. Rules last until they're dropped, even after a loss.
-- For a rule, a home stands until the end of the day that it burns. So a fire that's only next to
-  homes that it burned on an earlier day isn't at our doors.
+- For a rule and for the lookout, a home stands until the end of the day that it burns. So a fire
+  that's only next to homes that it burned on an earlier day isn't at our doors.
 - A day that a watch rule lets pass uses up any reason for the lookout to call that arises on it.
-- A call's headline is the strike's on day 1, then the lookout's own reason if one arises that day,
-  and otherwise the rule that applies, or that none does. The rule that's named is the lowest of
-  those that brought the call: the ask rules that fit or, once I'm watching in person, the fight
-  and ask rules that didn't fit the day before.
+- A call's headline is the strike's on day 1, then our doors if that call is due, then any other
+  reason of the lookout's that arises that day, and otherwise the rule that applies, or that none
+  does. The rule that's named is the lowest of those that brought the call: the ask rules that fit
+  or, once I'm watching in person, the fight and ask rules that didn't fit the day before.
 - A rule that I add during a fire is tried on the day before too, so one that already fits as I add
   it brings no call until it has stopped fitting and fits again.
 - A lightning fire of 10 patches or more gets its closing map only if it was put to me or caused a
@@ -76,8 +78,8 @@
   lit as I gave its order, or I've since canceled it. Standing thinning goes ahead, and so does any
   burn that I then order at the prompt.
 - A run of years (`next 10`) and its standing answer end together, and early if homes burn or the old
-  tree dies. A standing answer also answers the lookout's calls, and so uses them up, until an ask
-  rule puts the fire to me. The run goes on after that fire.
+  tree dies. A standing answer also answers the lookout's calls until an ask rule puts the fire to
+  me, and uses up all but the one about our doors. The run goes on after that fire.
 - A planned burn is lit all over its area at once, and its map marks just the first patch.
 - A village patch is five homes, and one patch is rebuilt every fifth year.
 - A planned burn scars the old tree like any other fire, and the fire that kills it leaves its last scar.

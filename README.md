@@ -39,7 +39,9 @@ or next to one:
     The lookout calls on day 2: the fire is at our doors!
 
 That call can come too late, since an ember may land on a home with no fire beside it, and a strike
-next to a home may have lit it by day 2. A fire that's out brings no call.
+next to a home may have lit it by day 2. A fire that's out brings no call. A standing answer may
+watch a fire at our doors, but doesn't use up the call: if the fire is then put to you, you get it
+on the first day that the fire is there, that day included.
 
 ### Putting saved wages to work
 
@@ -128,9 +130,11 @@ There's no saved game, but a seed and the same lines replay one exactly.
 - A watched fire that's still burning waits for a choice on the first day that it's within 3 patches
   of the village, its first day in the crowns and its first day in a gale. A watch rule or a
   standing answer can make that choice without asking you.
-- It also waits on the first day, from day 2 on, that it's in or next to a standing home. Only you
-  or your standing answer can choose to watch it then, and the lookout won't call about that again.
-  Until that day, a home can be lost only to an ember, or to flames on day 2.
+- It also waits on each day, from day 2 on, that it's in or next to a standing home, until you've
+  answered it there yourself. Your standing answer can watch it for that day, and no longer. If it's
+  put to you on such a day, the lookout makes the call about our doors, and once you've answered,
+  doesn't make it again. Until one of you chooses to watch it there, a home can be lost only to an
+  ember, or to flames on day 2.
 
 **Standing orders**
 - Once a standing burn has burned a home or killed the old tree, no standing order lights a burn on

@@ -7,7 +7,6 @@ import ./fire { Fire }
 import ./forest { Forest }
 import ./goodwill { Goodwill }
 import ./grid { Area, Spot }
-import ./land { is_by_a_home }
 import ./plan { Plan, has_news }
 import ./weather { Climate, Season, Strike, Weather, century }
 import ./work { Job, NothingToDo }
@@ -46,6 +45,7 @@ pub type Game {
   pub readonly phase: Phase = :spring,
   pub readonly goodwill: Goodwill = goodwill.neutral,
   pub readonly budget: Budget = Budget.new(goodwill.grant(goodwill.neutral), 2),
+  pub readonly is_warned: Bool = false,  // the latest fire's call about our doors has been answered
   strikes_seen: Size = 0,
   rng: Rng,
 }
@@ -95,6 +95,9 @@ pub fn Game.do_job(edit self, job: Job) -> Event {
   }
 
   claim @budget.grant == (old @budget).grant
+
+  // It never leaves a fire waiting for the warden.
+  claim @phase is not :deciding(_)
 
   // It's refused only if there's nothing to do, or too little money.
   claim fails
@@ -216,6 +219,7 @@ pub fn Game.advance(edit self) -> Event {
       and fire.origin == Area { first: strike.spot, last: strike.spot }
       and fire.weather == strike.weather
       and fire.day == 0
+      and not @is_warned
   }
 
   // Each spring's grant comes from the goodwill that's left after the winter.
@@ -247,6 +251,7 @@ fn Game.strike(edit self, strike: Strike) -> Event {
   origin = Area.between(strike.spot, strike.spot)
   @phase =
     :deciding(Fire.light(@forest.year, :lightning, @forest.land, strike.weather, origin, edit @rng))
+  @is_warned = false
   :struck
 }
 
@@ -268,7 +273,8 @@ fn Game.close_year(edit self) -> Event {
 }
 
 // Fights the fire until it's out. Or watches it until it's out, there's a new alarm, a fight or ask
-// rule of the plan begins to fit, or its one day is up.
+// rule of the plan begins to fit, or its one day is up. An answer that's for one day is a rule's or
+// a standing one, and any other is the warden's in person.
 pub fn Game.respond(
   edit self,
   choice: Choice,
@@ -320,30 +326,38 @@ pub fn Game.respond(
   claim before Fire.advance(burning, _) {
     choice == :fight
       or (old @phase is :deciding(seen) and every alarm: Alarm {
-        if has_earned(burning, alarm) { has_earned(seen, alarm) }
+        if alarm != :at_our_doors and has_earned(burning, alarm) { has_earned(seen, alarm) }
       })
   }
 
-  // From its second day on, it never burns on in or next to a standing home, unless the warden
-  // chose to watch after it had come to that.
+  // Only the warden in person, about a fire that's at our doors, can use up that call.
+  claim old @phase is :deciding(seen)
+    and @is_warned == (old @is_warned or (not is_for_one_day and threatens_a_home(seen)))
+
+  // Until then, it burns on there only for the very day that an answer was given.
   claim before Fire.advance(burning, _) {
     choice == :fight
-      or not has_threatened_a_home(burning)
-      or (old @phase is :deciding(seen) and has_threatened_a_home(seen))
+      or not threatens_a_home(burning)
+      or old @is_warned
+      or (old @phase is :deciding(seen)
+        and threatens_a_home(seen)
+        and (burning.day == seen.day or not is_for_one_day))
   }
 
-  // On the day that it comes to that, the call says so, whatever else has happened.
-  claim if old @phase is :deciding(seen) and @phase is :deciding(fire) {
-    (result == :alarm(:at_our_doors))
-      == (has_threatened_a_home(fire) and not has_threatened_a_home(seen))
+  // On each day that it waits there, the call says so, whatever else has happened.
+  claim if @phase is :deciding(fire) {
+    (result == :alarm(:at_our_doors)) == (threatens_a_home(fire) and not @is_warned)
   }
 
-  // Until that call, only an ember or the strike's own flames can cost the warden a home.
-  claim if choice == :watch and old @phase is :deciding(seen) and not has_threatened_a_home(seen) {
+  // Until someone chooses to watch it there, only an ember or the strike's own flames can cost the
+  // warden a home.
+  claim if choice == :watch
+      and old @phase is :deciding(seen)
+      and not (old @is_warned or threatens_a_home(seen)) {
     if @phase is :deciding(fire) {
-      not has_crept_into_a_home(fire)
+      not has_crept_into_a_home(fire, seen.day)
     } else {
-      @forest.fires.last() is some(fire) and not has_crept_into_a_home(fire)
+      @forest.fires.last() is some(fire) and not has_crept_into_a_home(fire, seen.day)
     }
   }
 
@@ -357,13 +371,22 @@ pub fn Game.respond(
 
   :deciding(waiting) = @phase else panic("no fire is burning")
   var fire = waiting
-  known = alarms(fire)
+  var used = alarms(fire)
+
+  // A fire at our doors is put to the warden with that call, and nobody else can use it up.
+  if not is_for_one_day and used.has(:at_our_doors) { @is_warned = true }
+  used.retain(alarm => alarm != :at_our_doors)
+  if @is_warned { used.push(:at_our_doors) }
   if choice == :fight { fire.send_crews() }
   while not fire.is_out() {
     invariant (fire.fought_from is not none) == (choice == :fight)
-    invariant choice == :fight or has_threatened_a_home(waiting) or not has_crept_into_a_home(fire)
-    invariant choice == :fight or fire.is_out() or every alarm: Alarm {
-      if has_earned(fire, alarm) { known.has(alarm) }
+    invariant choice == :fight
+      or @is_warned
+      or threatens_a_home(waiting)
+      or not has_crept_into_a_home(fire, waiting.day)
+
+    invariant choice == :fight or fire.is_out() or identical(fire, waiting) or every alarm: Alarm {
+      if has_earned(fire, alarm) { used.has(alarm) }
     }
 
     invariant choice == :fight
@@ -374,9 +397,9 @@ pub fn Game.respond(
     if choice == :fight { crews.fight(edit fire, @budget.crews) }
     spec yesterday = fire
     fire.advance(edit @rng)
-    proof flames_threaten_first(yesterday, fire)
+    proof flames_threaten_first(yesterday, fire, waiting.day)
     if choice == :fight or fire.is_out() { continue }
-    event: Event = if alarms(fire).first_where(alarm => not known.has(alarm)) is some(alarm) {
+    event: Event = if alarms(fire).first_where(alarm => not used.has(alarm)) is some(alarm) {
       :alarm(alarm)
     } else if plan.newly_fitting(fire) is some(number) {
       :rule_applies(number)
@@ -387,7 +410,7 @@ pub fn Game.respond(
     }
 
     // This keeps the proof about the call's reason quick.
-    prove known.has(:at_our_doors) == has_threatened_a_home(waiting)
+    prove used.has(:at_our_doors) == @is_warned
     @phase = :deciding(fire)
     return event
   }
@@ -427,46 +450,49 @@ spec fn is_later_state(fire: Fire, earlier: Fire) -> Bool {
     and every spot, burn in earlier.burns { fire.burns.get(spot) == burn }
 }
 
-// After the day of the strike, which is day 0, it has burned in or next to a home that it found
-// standing.
-spec fn has_threatened_a_home(fire: Fire) -> Bool {
-  any spot, burn in fire.burns { burn.day >= 1 and is_by_a_home(fire.land, spot) }
+// It's in or next to a standing home today, which is later than the strike's day 0.
+pub spec fn threatens_a_home(fire: Fire) -> Bool {
+  fire.day >= 1 and plan.is_at_our_doors(fire, fire.day)
 }
 
-// A home has caught from flames next door, later than the strike's own could have reached it.
-spec fn has_crept_into_a_home(fire: Fire) -> Bool {
+// Since that day a home has caught from flames next door, later than the strike's own could have
+// reached it.
+spec fn has_crept_into_a_home(fire: Fire, since: Int) -> Bool {
   any spot, burn in fire.burns {
-    fire.land.at(spot).ground == :homes and burn.cause is :flames(_) and burn.day >= 2
+    fire.land.at(spot).ground == :homes and burn.cause is :flames(_) and burn.day > max(since, 1)
   }
 }
 
 // Flames that take a home were beside it the day before.
-proof fn flames_threaten_first(yesterday: Fire, today: Fire) {
-  require today.land == yesterday.land
+proof fn flames_threaten_first(yesterday: Fire, today: Fire, since: Int) {
+  require today.land == yesterday.land and today.day == yesterday.day + 1
   require every spot, burn in yesterday.burns { today.burns.get(spot) == burn }
   require every spot, burn in today.burns { yesterday.burns.has(spot) or burn.day == today.day }
 
-  claim if has_crept_into_a_home(today) { has_threatened_a_home(yesterday) }
+  claim if has_crept_into_a_home(today, since) {
+    has_crept_into_a_home(yesterday, since) or threatens_a_home(yesterday)
+  }
 }
 
 // This is written from the rule, and shares nothing with `alarms`. Columns T to X of rows 5 to 14
 // are within 3 patches of the village.
 spec fn has_earned(fire: Fire, alarm: Alarm) -> Bool {
   match alarm {
-    :at_our_doors => has_threatened_a_home(fire)
+    :at_our_doors => threatens_a_home(fire)
     :near_village => any spot, _ in fire.burns { spot.column >= 19 and spot.row >= 4 }
     :crowning => any _, burn in fire.burns { burn.flame != :surface }
     :gale => any day, wind in fire.weather.winds { day <= fire.day and wind.strength == :gale }
   }
 }
 
-// The alarms that a fire has earned so far. It never loses one, so each is raised once.
+// The alarms that a fire has earned. It keeps each for good, but for the one about our doors, which
+// it has only on the days that it's there.
 fn alarms(fire: Fire) -> List<Alarm> {
   claim every alarm: Alarm { result.has(alarm) == has_earned(fire, alarm) }
-  claim if has_threatened_a_home(fire) { result.first() == :at_our_doors }
+  claim if threatens_a_home(fire) { result.first() == :at_our_doors }
 
   Alarm.all.filter(alarm => match alarm {
-    :at_our_doors => fire.burns.any((spot, burn) => burn.day > 0 and fire.land.has_home_near(spot))
+    :at_our_doors => fire.day > 0 and plan.fits_doors(fire)
     :near_village => fire.burns.any((spot, _) => grid.distance_to_village(spot) <= 3)
     :crowning => fire.crowned_count() > 0
     :gale => fire.weather.winds.first_items(fire.day + 1).any(wind => wind.strength == :gale)

@@ -18,22 +18,6 @@ pub fn Land.count(self, matches: fn(Patch) -> Bool) -> Int {
 
 pub fn Land.homes(self) -> Int { homes_per_patch * @count(patch => patch.ground == :homes) }
 
-// Whether a home stands on this patch, or on one of the eight around it.
-pub fn Land.has_home_near(self, spot: Spot) -> Bool {
-  claim result == is_by_a_home(self, spot)
-
-  @at(spot).ground == :homes
-    or Direction.all.any(way => spot.moved(way) is some(near) and @at(near).ground == :homes)
-}
-
-pub spec fn is_by_a_home(land: Land, spot: Spot) -> Bool {
-  any home: Spot {
-    land.at(home).ground == :homes
-      and -1 <= home.column - spot.column <= 1
-      and -1 <= home.row - spot.row <= 1
-  }
-}
-
 // A year's growth. Pine seed doesn't travel far, so the middle of a large burn stays bare for long.
 pub fn Land.grow(edit self, climate: Climate, edit rng: Rng) {
   // Every patch grows, by just one year.

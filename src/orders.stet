@@ -75,6 +75,7 @@ pub fn Orders.carry_out(edit self, edit game: Game) -> List<Outcome> {
   claim game.budget.spent > (old game).budget.spent
     or (identical(game, old game) and not result.any(outcome => outcome is :done(_)))
   claim every outcome in result { outcome is not :done(:new_year(_)) }
+  claim game.phase is not :deciding(_) or identical(game, old game)
 
   var outcomes = List<Outcome>()
   for at in List.filled_by(@list.size, at => at).sorted_by(at => @list[at].due) {
@@ -144,7 +145,9 @@ fn Order.attempt(edit self, edit game: Game) -> Outcome {
 
   // It changes the game only by work that it pays for.
   claim if result is :done(event) {
-    (event is :thinned(_, _) | :fire_out(_)) and game.budget.spent > (old game).budget.spent
+    (event is :thinned(_, _) | :fire_out(_))
+      and game.budget.spent > (old game).budget.spent
+      and game.phase is not :deciding(_)
   } else {
     identical(game, old game)
   }

@@ -39,6 +39,13 @@ fn Sighting.of(fire: Fire, day: Size) -> Sighting {
   }
 }
 
+// Whether a rule's `doors` would fit today.
+pub fn fits_doors(fire: Fire) -> Bool {
+  claim result == is_at_our_doors(fire, fire.day)
+
+  fire.burns.any((spot, burn) => burn.day == fire.day and is_at_a_door(fire, spot, fire.day))
+}
+
 fn is_at_a_door(fire: Fire, spot: Spot, day: Size) -> Bool {
   claim result == is_by_a_standing_home(fire, spot, day)
 

@@ -3,7 +3,7 @@ import ./budget { Crews, Shortfall }
 import ./command { Command, Mistake }
 import ./ending
 import ./fire { Fire }
-import ./game { Choice, Event, Game, is_same_but_for_crews }
+import ./game { Choice, Event, Game, is_same_but_for_crews, threatens_a_home }
 import ./grid { Spot }
 import ./maps
 import ./orders { Orders, Outcome }
@@ -86,6 +86,11 @@ fn Session.obey(edit self, command: Command) -> List<Text> {
   claim before Game.respond(_, choice, rules, _) {
     (command == :respond(choice) and Game.respond never called and rules == old @plan)
       or last Game.advance returned :struck
+  }
+
+  // If the line leaves a fire waiting at our doors, the lookout has said so, now or earlier.
+  claim if owes_a_warning(@game) {
+    identical(@game, old @game) or report.alarm(:at_our_doors) called
   }
 
   // An answer to one fire never becomes a standing one.
@@ -175,6 +180,11 @@ spec fn is_provided_for(game: Game, choice: Choice, rules: Plan, standing: Choic
   }
 }
 
+// A fire is waiting at our doors, and the warden has yet to answer a call about that.
+spec fn owes_a_warning(game: Game) -> Bool {
+  game.phase is :deciding(fire) and threatens_a_home(fire) and not game.is_warned
+}
+
 fn Session.insist_on_spring(self) {
   if @game.phase is :deciding(_) { fail Mistake { advice: "There's a fire to see to first." } }
   if @game.phase is :over(_) { fail Mistake { advice: "You're no longer the warden." } }
@@ -209,9 +219,16 @@ fn Session.carry_on(edit self) -> List<Text> {
   // It answers only fires that strike as it goes, and never one that's waiting for the warden.
   claim before Game.respond { last Game.advance returned :struck }
 
+  claim if owes_a_warning(@game) {
+    identical(@game, old @game) or report.alarm(:at_our_doors) called
+  }
+
   var lines = List<Text>()
   loop {
     invariant @standing is none or @standing == old @standing
+    invariant if owes_a_warning(@game) {
+      identical(@game, old @game) or report.alarm(:at_our_doors) called
+    }
 
     event = match @game.phase {
       :over(_) | :deciding(_) => return lines
@@ -225,6 +242,8 @@ fn Session.carry_on(edit self) -> List<Text> {
 
 // Takes a new fire a day at a time, until it's out or has been put to the warden.
 fn Session.follow_plan(edit self) -> List<Text> {
+  proved require not owes_a_warning(@game)
+
   // Without a standing answer to do so, it never watches a fire that's at our doors, and sends
   // crews only on a day when a fight rule fits.
   claim before Game.respond(game, choice) {
@@ -238,8 +257,13 @@ fn Session.follow_plan(edit self) -> List<Text> {
   // It gives no answer once it has asked the warden.
   claim before Game.respond { Session.ask_about_fire never called }
 
+  // A fire that it puts to the warden at our doors comes with that call.
+  claim if owes_a_warning(@game) { report.alarm(:at_our_doors) called }
+
   var lines = List<Text>(), news = Event.struck
   while @game.phase is :deciding(fire) {
+    invariant if owes_a_warning(@game) { news == :alarm(:at_our_doors) }
+
     choice: Choice = match @plan.ruling(fire) {
       some(Ruling { action: :ask, number }) =>
         return @tell(if news is :burned_a_day { :rule_applies(number) } else { news })
@@ -259,6 +283,8 @@ fn Session.follow_plan(edit self) -> List<Text> {
 
 fn Session.tell(edit self, event: Event) -> List<Text> {
   claim event is :new_year(_) or identical(@game, old @game)
+  claim @game.phase is not :deciding(_) or identical(@game, old @game)
+  claim if event == :alarm(:at_our_doors) { report.alarm(:at_our_doors) called }
 
   match event {
     :fizzled(spot) => [report.fizzle(spot)]
@@ -274,6 +300,8 @@ fn Session.tell(edit self, event: Event) -> List<Text> {
 }
 
 fn Session.begin_year(edit self, crews_before: Crews) -> List<Text> {
+  claim @game.phase is not :deciding(_) or identical(@game, old @game)
+
   if @game.forest.year >= @resume_year { @stop_skipping() }
 
   // The briefing is from before the work, but only the work shows whether the run ends here.
@@ -287,6 +315,7 @@ fn Session.begin_year(edit self, crews_before: Crews) -> List<Text> {
 
 fn Session.carry_out_orders(edit self) -> List<Text> {
   claim @game.budget.spent > (old @game).budget.spent or identical(@game, old @game)
+  claim @game.phase is not :deciding(_) or identical(@game, old @game)
 
   var lines = List<Text>()
   for outcome in @orders.carry_out(edit @game) { lines += @tell_of_order(outcome) }

@@ -473,6 +473,13 @@ test "a fire that has left our doors when it's put to me brings that call as it 
   expect session.say("fight").contains("Fire 1, at W13, fought from day 6: 18 patches. 5 HOMES")
 }
 
+test "a fire that's put to me beside only the homes that it has burned isn't at our doors" {
+  var session = with_plan(877, ["ask strong"])
+  call = session.say("next 1 watch")
+  expect call.starts_with("\nThe lookout calls on day 13: rule 1 of your plan applies!\n")
+  expect call.contains("The fire is 1 patch from the village.")
+}
+
 test "while I watch, the lookout calls when a fight or ask rule begins to fit, and sends no crews" {
   var session = with_plan(388, ["fight S1-X14", "ask strong"])
   expect session.say("next").starts_with("\nLightning strikes N11")
