@@ -144,6 +144,17 @@ test "a standing order is carried out in the springs that are skipped" {
   expect session.say("next 13 fight").count("Thinned") == 0
 }
 
+test "a burn with nothing to light is listed at no cost, until its fuel grows back" {
+  var session = after(7, ["burn W8-X11 every 3", "burn C3 every 6", "burn U7-V12 every 8"])
+  expect session.answer("orders") == """
+    1. burn W8-X11 every 3: next in 1914, and $0k as it stands
+    2. burn C3 every 6: next in 1917, and $0k as it stands
+    3. burn U7-V12 every 8: next in 1919, and $0k as it stands
+    """
+  _ = session.say("next 3 fight")
+  expect session.answer("orders").ends_with("next in 1919, and $42k as it stands")
+}
+
 test "an order that's waiting is listed as overdue" {
   var session = Session.new(7)
   expect session.say("burn a1-x14 every 5").starts_with("The order to burn A1-X14 waits:")
