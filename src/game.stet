@@ -96,6 +96,11 @@ pub fn Game.do_job(edit self, job: Job) -> Event {
 
   claim @budget.grant == (old @budget).grant
 
+  // The price that's quoted is what a warden who can afford it pays, even for a job that's refused.
+  claim if job.cost((old @forest).land) <= (old @budget).left() {
+    @budget.spent - (old @budget).spent == job.cost((old @forest).land)
+  }
+
   // It never leaves a fire waiting for the warden.
   claim @phase is not :deciding(_)
 

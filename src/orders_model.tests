@@ -70,7 +70,12 @@ fn Model.listing(self) -> List<Text> {
   List.filled_by(@orders.size, at => {
     order = @orders[at]
     timing = if order.due > @game.forest.year { "next in {1910 + order.due}" } else { "overdue" }
-    "{at + 1}. {order.job.name()} every {order.interval}: {timing}"
+    var price = 0
+    for index, _ in order.job.spots(@game.forest.land) {
+      price += if order.job.task == :thin { 4 } else if index == 0 { 6 + 3 } else { 3 }
+    }
+
+    "{at + 1}. {order.job.name()} every {order.interval}: {timing}, and ${price}k as it stands"
   })
 }
 
@@ -161,7 +166,7 @@ test "whatever is ordered, crews does what the slow model does, and says so" {
 
       expect session.game.budget == model.game.budget and session.game.forest == model.game.forest
       listed = session.reply("orders").filter(line => line.contains(" as it stands"))
-      expect listed.map(line => "{line.cut(',').0}") == model.listing()
+      expect listed == model.listing()
     }
   }
 
