@@ -66,7 +66,8 @@
 - Lightning never strikes the village. A strike on a patch with no fuel needs no choice.
 - An ember flies 2 patches in a breeze, up to 3 in a strong wind and up to 4 in a gale.
 - The rain's date is known, but only today's wind is. Droughts grow more common over the century.
-- A job pays only for the patches that it would change. A planned burn brings its own two crews.
+- A job pays only for the patches that it would change, and `orders` prices one with none at $0k. A
+  planned burn brings its own two crews.
 - A standing order that's short of money waits, and the longest overdue goes first. A standing burn
   waits out a drought, but one that's ordered just once may go ahead.
 - When `crews` leaves me with fewer crews than I had, each overdue standing order is tried again at

@@ -117,8 +117,8 @@ There's no saved game, but a seed and the same lines replay one exactly.
 - A new year keeps as many of your crews as its grant can pay, and hires none. That you're told when
   some are let go is only tested.
 - A job is paid for in full at the prices in `help`, or nothing happens. One that you order just
-  once, in spring, is refused only if it has nothing to do or you're short of money. A burn reaches
-  every patch that you paid for.
+  once, in spring, is refused only if it has nothing to do or you're short of money. One with nothing
+  to do is priced at $0k. A burn reaches every patch that you paid for.
 - A fire that burns a home lowers the village's goodwill, if there's any left, and only one that's
   fought and held to 15 patches raises it. Each spring's grant is $50k plus that goodwill, after a
   winter that moves it at most a tenth of the way back to the middle. How much a fire changes it is

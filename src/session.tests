@@ -576,7 +576,7 @@ test "an overdue order is tried again when crews are let go, and not when they'r
     Fire 1, at U6-X13, a planned burn: 26 patches.
     > $7k to spend, and 1 crew paid. Thin, burn, crews or next?
     """
-  expect session.answer("orders") == "1. burn U6-X13 every 8: next in 1919, and $6k as it stands"
+  expect session.answer("orders") == "1. burn U6-X13 every 8: next in 1919, and $0k as it stands"
   expect session.answer("crews 2") == "That costs $15k, and you have $7k left this year."
 }
 
@@ -589,7 +589,7 @@ test "the longest overdue order has first call on the wages, and keeps its numbe
     """
   expect session.answer("orders") == """
     1. burn V6-V14 every 2: overdue, and $30k as it stands
-    2. burn C3-F5 every 6: next in 1919, and $6k as it stands
+    2. burn C3-F5 every 6: next in 1919, and $0k as it stands
     """
 }
 
@@ -604,7 +604,7 @@ test "orders of one year are tried as they're listed, and a cheap one may pass a
     """
   expect session.answer("orders") == """
     1. burn A1-X14 every 5: overdue, and $888k as it stands
-    2. burn C10-D12 every 5: next in 1916, and $6k as it stands
+    2. burn C10-D12 every 5: next in 1916, and $0k as it stands
     3. burn V7-V10 every 5: overdue, and $18k as it stands
     """
 }
@@ -629,7 +629,7 @@ test "with no order overdue, letting crews go prints only the prompt" {
   expect session.say("next 1 watch").contains("Fire 3, at V7-V9, a planned burn: 2 patches.")
   expect session.say("crews 1") == "> $74k to spend, and 1 crew paid. Thin, burn, crews or next?"
   expect session.answer("orders") == """
-    1. burn V7-V9 every 1: next in 1913, and $6k as it stands
+    1. burn V7-V9 every 1: next in 1913, and $0k as it stands
     2. burn C10-D10 every 3: next in 1914, and $12k as it stands
     """
 }
@@ -643,7 +643,7 @@ test "no order is tried during a fire, and a burn that saved wages pay for is ma
     Fire 2, at U7-V12, a planned burn that ESCAPED: 21 patches.
     > $17k to spend, and 3 crews paid. Thin, burn, crews or next?
     """
-  expect session.answer("orders") == "1. burn U7-V12 every 8: next in 1920, and $6k as it stands"
+  expect session.answer("orders") == "1. burn U7-V12 every 8: next in 1920, and $0k as it stands"
 }
 
 test "an order that's tried again is priced as the land now stands, and is done just once" {

@@ -33,10 +33,15 @@ pub fn Job.spots(self, land: Land) -> List<Spot> {
 }
 
 pub fn Job.cost(self, land: Land) -> Size {
-  // These are the prices that `help` gives.
-  claim result == if @task == :thin { 4 * @spots(land).size } else { 6 + 3 * @spots(land).size }
+  // These are the prices that `help` gives. A job with nothing to do needs no setup.
+  claim result == match (@task, @spots(land).size) {
+    (_, 0) => 0
+    (:thin, count) => 4 * count
+    (:burn, count) => 6 + 3 * count
+  }
 
-  Int(@task.setup) + Int(@task.price_per_patch) * @spots(land).size
+  count = @spots(land).size
+  if count == 0 { 0 } else { Int(@task.setup) + Int(@task.price_per_patch) * count }
 }
 
 test "only the patches that need the work are paid for" {
