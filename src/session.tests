@@ -680,10 +680,21 @@ test "a loss that saved wages paid for holds up the other burns, however many mo
   expect session.answer("crews 1") == "The order to burn C10-D11 waits, after that loss."
 }
 
-test "the loss of a burn that was ordered just once holds up no standing burn" {
-  var session = after(962, ["next 10 fight", "crews 5", "burn C10-F12 every 8"])
+test "the loss of a burn that was ordered just once holds up a standing burn, but not thinning" {
+  var session =
+    after(962, ["next 10 fight", "crews 5", "burn C10-F12 every 8", "thin C10-F12 every 8"])
   expect session.answer("burn V7-V12").ends_with("5 HOMES BURNED.")
-  expect session.answer("crews 1").ends_with("Fire 6, at C10-F12, a planned burn: 12 patches.")
+  expect session.answer("crews 1")
+    == "The order to burn C10-F12 waits, after that loss.\nThinned 3 patches at C10-F12."
+}
+
+test "after my own burn's loss, a burn at the prompt goes ahead, and the standing one next spring" {
+  var session = after(4833, ["crews 5", "burn U10-V13 every 5"])
+  expect session.answer("burn V7-V9").ends_with("5 HOMES BURNED.")
+  expect session.answer("crews 1") == "The order to burn U10-V13 waits, after that loss."
+  expect session.answer("orders") == "1. burn U10-V13 every 5: overdue, and $30k as it stands"
+  expect session.answer("burn C3-D4 every 6") == "Fire 2, at C3-D4, a planned burn: 6 patches."
+  expect session.answer("next 1 fight").ends_with("Fire 4, at U10-V13, a planned burn: 10 patches.")
 }
 
 test "if saved wages pay for a burn that takes the last home, the tenure ends at once" {
