@@ -75,6 +75,13 @@ pub spec fn is_harmless(forest: Forest, index: Int) -> Bool {
     and every spot, _ in fire.burns { fire.land.at(spot).ground != :homes }
 }
 
+// One of this year's planned burns, whoever ordered it, has burned homes or killed the old tree.
+pub spec fn is_after_a_bad_burn(forest: Forest) -> Bool {
+  any index, fire in forest.fires {
+    fire.year == forest.year and fire.kind == :planned and not is_harmless(forest, index)
+  }
+}
+
 // The position in the log of the last fire that reached this spot.
 pub fn Forest.last_fire_at(self, spot: Spot) -> Size? {
   @fires.find_last_where(fire => fire.burns.has(spot))

@@ -1,6 +1,6 @@
 // Standing orders: jobs that come around again every so many years.
 import ./budget { Shortfall }
-import ./forest { is_harmless }
+import ./forest { is_after_a_bad_burn, is_harmless }
 import ./game { Event, Game }
 import ./weather { Year, Years }
 import ./work { Job, NothingToDo }
@@ -49,6 +49,11 @@ pub fn Orders.carry_out(edit self, edit game: Game) -> List<Outcome> {
   // No fire is lit after one that has burned a home or killed the old tree.
   claim every index in (old game).forest.fires.size..game.forest.fires.size - 1 {
     is_harmless(game.forest, index)
+  }
+
+  // Nor is any lit if the log already has such a burn this year.
+  claim if is_after_a_bad_burn((old game).forest) {
+    game.forest.fires.size == (old game).forest.fires.size
   }
 
   // That's remembered, so none is lit if the orders are tried again in the same spring.

@@ -13,24 +13,26 @@ type Result = done | loss | not_needed | too_dear | drought | held
 type Model {
   game: Game,
   orders: List<Standing> = [],
-  has_lost: Bool = false,  // to a standing burn, this spring
+  has_lost: Bool = false,  // to any planned burn, this spring
 }
 
 fn Model.try_order(edit self, at: Size, is_in_person: Bool) -> Result {
   job = @orders[at].job
   if job.task == :burn and @has_lost and not is_in_person { return :held }
   if job.task == :burn and @game.season.climate == :drought { return :drought }
+  result = @do_job(job)
+  if result != :too_dear { @orders[at].due = @game.forest.year + @orders[at].interval }
+  result
+}
+
+fn Model.do_job(edit self, job: Job) -> Result {
   (homes, had_tree) = (@game.forest.land.homes(), @game.forest.is_tree_alive())
-  var result = Result.done
   _ = @game.do_job(job) catch failure {
-    if failure is Shortfall(_) { return :too_dear }
-    result = :not_needed
-    :ended
+    return if failure is Shortfall(_) { :too_dear } else { :not_needed }
   }
 
-  @orders[at].due = @game.forest.year + @orders[at].interval
   if @game.forest.land.homes() == homes and @game.forest.is_tree_alive() == had_tree {
-    return result
+    return :done
   }
 
   @has_lost = true
@@ -119,7 +121,7 @@ fn fight_through_a_year(edit session: Session) {
 test "whatever is ordered, crews does what the slow model does, and says so" {
   set_time_limit(120s)
   var seen = Set<Result>()
-  for seed in 0..200 {
+  for seed in 0..240 {
     var session = Session.new(seed), model = Model { game: Game.new(seed) }, rng = random.new(seed)
 
     // The fuel builds up first, so that burns cause losses.
@@ -128,9 +130,16 @@ test "whatever is ordered, crews does what the slow model does, and says so" {
       model.next_year()
     }
 
+    // Some wardens begin with a risky burn of their own.
+    if seed >= 200 and model.game.phase is :spring {
+      job = Job { task: :burn, area: samples.area("v8-v11") }
+      _ = session.reply(job.name())
+      _ = model.do_job(job)
+    }
+
     // With the grant tied up in wages, the four orders that come first have to wait.
     if model.game.phase is not :spring { continue }
-    most = u8(model.game.budget.grant / 15)
+    most = u8((model.game.budget.grant - model.game.budget.spent) / 15)
     _ = session.reply("crews {most}")
     _ = model.set_crews(most)
 
@@ -144,7 +153,7 @@ test "whatever is ordered, crews does what the slow model does, and says so" {
         1 => {
           job = any_job(edit rng)
           _ = session.reply(job.name())
-          _ = model.game.do_job(job) catch _ { :ended }
+          _ = model.do_job(job)
         }
         2 => {
           _ = session.reply("cancel 1")
