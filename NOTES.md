@@ -1,9 +1,6 @@
 # Notes
 
 ## Open questions
-- If a burn that I ordered just once burns homes or kills the old tree, and I then let crews go,
-  should the overdue standing burns wait? For now they go ahead, since rule 9 was given about the
-  losses of standing burns.
 - Does an order that isn't needed "go ahead", for rule 14? For now it does, since letting crews go
   is also to make it next due its own interval from this year. That date is all that it changes.
 
@@ -18,8 +15,8 @@
 7. From day 2 on, a watched fire never burns on in or next to a standing home unless I've been asked
    about that, or have given a standing answer.
 8. A call changes nothing by itself: if I watch again, the fire ends just as it would have.
-9. No standing order lights a burn on its own in a spring when one has already burned homes or killed
-   the old tree.
+9. No standing order lights a burn on its own in a spring when any planned burn has already burned
+   homes or killed the old tree.
 10. My plan never watches a fire that's at our doors, and sends crews only on a day when a fight rule
     fits.
 11. Once I've been asked about a fire, nothing answers for me.
@@ -74,10 +71,9 @@
   once, just as at the start of a spring. Those that fell due in one year go as `orders` lists them.
 - An order that I give again is a new one, and is due at once, even if the one that it replaces was
   carried out this spring.
-- Once a standing burn has burned homes or killed the old tree, that spring's other standing burns
-  wait, whatever they would cost, and stay overdue, even if I let crews go. That's so too if it was
-  lit as I gave its order, or I've since canceled it. Standing thinning goes ahead, and so does any
-  burn that I then order at the prompt.
+- Once any planned burn has burned homes or killed the old tree, that spring's standing burns wait,
+  whatever they would cost, and stay overdue, even if I let crews go. Standing thinning goes ahead,
+  and so does any burn that I then order at the prompt.
 - A run of years (`next 10`) and its standing answer end together, and early if homes burn or the old
   tree dies. A standing answer also answers the lookout's calls until an ask rule puts the fire to
   me, and uses up all but the one about our doors. The run goes on after that fire.

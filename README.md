@@ -47,7 +47,7 @@ on the first day that the fire is there, that day included.
 
 A standing order that's short of money waits, and is overdue. When `crews` leaves you with fewer
 crews than you had, each overdue order is tried again at once, the longest overdue first, just as
-at the start of a spring. So a burn still waits out a drought, and still waits if a standing burn
+at the start of a spring. So a burn still waits out a drought, and still waits if any planned burn
 has burned homes or killed the old tree that spring. What the orders spend is gone, so you may not
 be able to hire the crews back that year.
 
@@ -137,9 +137,9 @@ There's no saved game, but a seed and the same lines replay one exactly.
   ember, or to flames on day 2.
 
 **Standing orders**
-- Once a standing burn has burned a home or killed the old tree, no standing order lights a burn on
-  its own for the rest of that spring, even if you let crews go. A loss from a burn that you order
-  just once doesn't hold them up.
+- Once any planned burn has burned a home or killed the old tree, no standing order lights a burn on
+  its own for the rest of that spring, even if you let crews go. That thinning still goes ahead, and
+  so does a burn that you order at the prompt, is only tested.
 - An order is tried only when it's due. One that's carried out, or isn't needed, is next due its own
   interval from this year, so it isn't done twice in a spring unless you give it again. That's
   proved for the tries at the start of a spring and after `crews`. For the first try, as you give

@@ -75,7 +75,17 @@ pub spec fn is_harmless(forest: Forest, index: Int) -> Bool {
     and every spot, _ in fire.burns { fire.land.at(spot).ground != :homes }
 }
 
-// One of this year's planned burns, whoever ordered it, has burned homes or killed the old tree.
+// Whether one of this year's planned burns, whoever ordered it, has caused such a loss.
+pub fn Forest.has_lost_to_a_burn(self) -> Bool {
+  claim result == is_after_a_bad_burn(self)
+
+  for index, fire in @fires {
+    if fire.year == @year and fire.kind == :planned and @is_loss(index) { return true }
+  }
+
+  false
+}
+
 pub spec fn is_after_a_bad_burn(forest: Forest) -> Bool {
   any index, fire in forest.fires {
     fire.year == forest.year and fire.kind == :planned and not is_harmless(forest, index)

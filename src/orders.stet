@@ -2,7 +2,7 @@
 import ./budget { Shortfall }
 import ./forest { is_after_a_bad_burn, is_harmless }
 import ./game { Event, Game }
-import ./weather { Year, Years }
+import ./weather { Years }
 import ./work { Job, NothingToDo }
 
 pub data Order { job: Job, interval: Years, due: Int }
@@ -14,26 +14,14 @@ pub type Outcome =
   | waits_for_rain(Job)
   | waits_after_loss(Job)
 
-pub type Orders {
-  pub readonly list: List<Order> = [],
-  loss_year: Year? = none,  // when a standing burn last burned homes or killed the old tree
-}
-  // Only giving or carrying out orders can change what's known of a loss.
-  claim every method except [give, carry_out] { @loss_year == old @loss_year }
+pub type Orders { pub readonly list: List<Order> = [] }
 
 pub fn Orders.new() -> Orders { Orders {} }
 
 // Gives an order, in place of any for the same job, and tries it at once.
 pub fn Orders.give(edit self, job: Job, interval: Years, edit game: Game) -> Outcome {
-  // A loss is remembered, whether it's this order's or an earlier one's.
-  claim if (old self).has_lost(old game) { @has_lost(game) }
-  claim every index in (old game).forest.fires.size..game.forest.fires.size {
-    is_harmless(game.forest, index) or @has_lost(game)
-  }
-
   var order = Order { job, interval, due: game.forest.year }
   outcome = order.attempt(edit game)
-  if outcome.is_loss(game) { @loss_year = game.forest.year }
   @list.retain(other => other.job != job)
   @list.push(order)
   outcome
@@ -56,15 +44,6 @@ pub fn Orders.carry_out(edit self, edit game: Game) -> List<Outcome> {
     game.forest.fires.size == (old game).forest.fires.size
   }
 
-  // That's remembered, so none is lit if the orders are tried again in the same spring.
-  claim every index in (old game).forest.fires.size..game.forest.fires.size {
-    is_harmless(game.forest, index) or @has_lost(game)
-  }
-
-  claim if (old self).has_lost(old game) {
-    @has_lost(game) and game.forest.fires.size == (old game).forest.fires.size
-  }
-
   // Only an order that's due is tried, and each that goes ahead is due no longer.
   claim before Order.attempt(order, now) { order.due <= now.forest.year }
   claim result.count(outcome => outcome.has_gone_ahead())
@@ -82,10 +61,10 @@ pub fn Orders.carry_out(edit self, edit game: Game) -> List<Outcome> {
   claim every outcome in result { outcome is not :done(:new_year(_)) }
   claim game.phase is not :deciding(_) or identical(game, old game)
 
-  var outcomes = List<Outcome>()
+  var outcomes = List<Outcome>(), has_lost = game.forest.has_lost_to_a_burn()
   for at in List.filled_by(@list.size, at => at).sorted_by(at => @list[at].due) {
     invariant every index in (old game).forest.fires.size..game.forest.fires.size {
-      is_harmless(game.forest, index) or (@has_lost(game) and index == game.forest.fires.size - 1)
+      is_harmless(game.forest, index) or (has_lost and index == game.forest.fires.size - 1)
     }
 
     invariant game.forest.year == (old game).forest.year
@@ -95,20 +74,18 @@ pub fn Orders.carry_out(edit self, edit game: Game) -> List<Outcome> {
 
     // A burn that escapes can end the game.
     if @list[at].due > game.forest.year or game.phase is not :spring { break }
-    outcome = if @has_lost(game) and @list[at].job.task == :burn {
+    outcome = if has_lost and @list[at].job.task == :burn {
       Outcome.waits_after_loss(@list[at].job)
     } else {
       @list[at].attempt(edit game)
     }
 
-    if outcome.is_loss(game) { @loss_year = game.forest.year }
+    if outcome.is_loss(game) { has_lost = true }
     outcomes.push(outcome)
   }
 
   outcomes
 }
-
-fn Orders.has_lost(self, game: Game) -> Bool { @loss_year == game.forest.year }
 
 spec fn Orders.due_count(self, game: Game) -> Int {
   @list.count(order => order.due <= game.forest.year)

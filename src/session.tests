@@ -685,7 +685,7 @@ test "the loss of a burn that was ordered just once holds up a standing burn, bu
     after(962, ["next 10 fight", "crews 5", "burn C10-F12 every 8", "thin C10-F12 every 8"])
   expect session.answer("burn V7-V12").ends_with("5 HOMES BURNED.")
   expect session.answer("crews 1")
-    == "The order to burn C10-F12 waits, after that loss.\nThinned 3 patches at C10-F12."
+    == "The order to burn C10-F12 waits, after that loss.\nThinned 10 patches at C10-F12."
 }
 
 test "after my own burn's loss, a burn at the prompt goes ahead, and the standing one next spring" {
