@@ -155,6 +155,36 @@ test "a burn with nothing to light is listed at no cost, until its fuel grows ba
   expect session.answer("orders").ends_with("next in 1919, and $42k as it stands")
 }
 
+test "an order that's given again counts from its last time, and is tried only if that makes it due" {
+  var session = after(7, ["burn U7-V12 every 8", "thin Q14-S14 every 5", "next 3 fight"])
+  expect session.say("burn U7-V12 every 20") == """
+    1. burn U7-V12 every 20: next in 1931, and $42k as it stands
+    > $84k to spend, and 2 crews paid. Thin, burn, crews or next?
+    """
+  expect session.answer("burn V12-U7 every 4")
+    == "1. burn U7-V12 every 4: next in 1915, and $42k as it stands"
+  expect session.answer("burn U7-V12 every 3") == "Fire 6, at U7-V12, a planned burn: 12 patches."
+  expect session.answer("orders") == """
+    1. thin Q14-S14 every 5: next in 1916, and $0k as it stands
+    2. burn U7-V12 every 3: next in 1917, and $0k as it stands
+    """
+}
+
+test "an order that wasn't needed counts from then, and an overdue one that's given again is new" {
+  var session = after(7, ["thin Q14-S14 every 2", "burn U7-V12 every 2"])
+  expect session.answer("thin Q14-S14 every 2")
+    == "1. thin Q14-S14 every 2: next in 1913, and $0k as it stands"
+  expect session.say("next 2 fight").contains("There's no need to thin Q14-S14 this time.")
+  expect session.answer("burn U7-V12 every 20")
+    == "The order to burn U7-V12 waits for the drought to end."
+  expect session.answer("thin Q14-S14 every 9")
+    == "1. thin Q14-S14 every 9: next in 1922, and $0k as it stands"
+  expect session.answer("orders") == """
+    1. thin Q14-S14 every 9: next in 1922, and $0k as it stands
+    2. burn U7-V12 every 20: overdue, and $42k as it stands
+    """
+}
+
 test "an order that's waiting is listed as overdue" {
   var session = Session.new(7)
   expect session.say("burn a1-x14 every 5").starts_with("The order to burn A1-X14 waits:")
