@@ -20,11 +20,20 @@ pub fn Orders.new() -> Orders { Orders {} }
 
 // Gives an order, in place of any for the same job, and tries it at once.
 pub fn Orders.give(edit self, job: Job, interval: Years, edit game: Game) -> Outcome {
+  claim if is_no_sooner(old self, job, interval, old game) { identical(game, old game) }
+
   var order = Order { job, interval, due: game.forest.year }
   outcome = order.attempt(edit game)
   @list.retain(other => other.job != job)
   @list.push(order)
   outcome
+}
+
+// The job has an order that isn't overdue, and this interval is at least as long as its own.
+pub spec fn is_no_sooner(orders: Orders, job: Job, interval: Int, game: Game) -> Bool {
+  any order in orders.list {
+    order.job == job and order.due > game.forest.year and interval >= order.interval
+  }
 }
 
 // Returns the order that had this number, counting from 1.

@@ -1,4 +1,5 @@
-// Plays random springs, and checks each `crews` against a slow model that's written from the rules.
+// Plays random springs, and checks each order and `crews` against a slow model that's written from
+// the rules.
 import random { Rng }
 import ./budget { Crews, Shortfall }
 import ./game { Game }
@@ -6,7 +7,8 @@ import ./samples
 import ./session { Session }
 import ./work { Job, NothingToDo, Task }
 
-data Standing { job: Job, interval: Int, due: Int }
+// `last` is the year that it was last carried out or wasn't needed.
+data Standing { job: Job, interval: Int, due: Int, last: Int? = none }
 
 type Result = done | loss | not_needed | too_dear | drought | held
 
@@ -21,7 +23,9 @@ fn Model.try_order(edit self, at: Size, is_in_person: Bool) -> Result {
   if job.task == :burn and @has_lost and not is_in_person { return :held }
   if job.task == :burn and @game.season.climate == :drought { return :drought }
   result = @do_job(job)
-  if result != :too_dear { @orders[at].due = @game.forest.year + @orders[at].interval }
+  if result == :too_dear { return result }
+  @orders[at].last = @game.forest.year
+  @orders[at].due = @game.forest.year + @orders[at].interval
   result
 }
 
@@ -50,10 +54,23 @@ fn Model.try_overdue(edit self) -> List<Result> {
   results
 }
 
-fn Model.give(edit self, job: Job, interval: Int) {
+// Returns the order's position if it only gets a new date.
+fn Model.give(edit self, job: Job, interval: Int) -> Size? {
+  year = @game.forest.year
+  for at in 0..@orders.size {
+    edit order = @orders[at]
+    if order.job != job or order.due <= year { continue }
+    last = order.last else panic("an order that has never gone ahead is overdue")
+    if last + interval <= year { continue }
+    order.interval = interval
+    order.due = last + interval
+    return at
+  }
+
   @orders.retain(order => order.job != job)
   @orders.push(Standing { job, interval, due: @game.forest.year })
   _ = @try_order(@orders.size - 1, true)
+  none
 }
 
 fn Model.set_crews(edit self, count: Crews) -> List<Result> {
@@ -120,7 +137,7 @@ fn fight_through_a_year(edit session: Session) {
 
 test "whatever is ordered, crews does what the slow model does, and says so" {
   set_time_limit(120s)
-  var seen = Set<Result>()
+  var seen = Set<Result>(), new_dates = 0
   for seed in 0..240 {
     var session = Session.new(seed), model = Model { game: Game.new(seed) }, rng = random.new(seed)
 
@@ -161,8 +178,11 @@ test "whatever is ordered, crews does what the slow model does, and says so" {
         }
         3..=5 => {
           (job, interval) = (any_job(edit rng), rng.between(1, 9))
-          _ = session.reply("{job.name()} every {interval}")
-          model.give(job, interval)
+          lines = session.reply("{job.name()} every {interval}")
+          if model.give(job, interval) is some(at) {
+            expect lines.size == 2 and lines[0] == model.listing()[at]
+            new_dates += 1
+          }
         }
         else => {
           count = u8(1 + rng.below(9))
@@ -179,5 +199,5 @@ test "whatever is ordered, crews does what the slow model does, and says so" {
     }
   }
 
-  expect seen == Set.of(Result.all)
+  expect seen == Set.of(Result.all) and new_dates > 0
 }

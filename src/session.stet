@@ -6,7 +6,7 @@ import ./fire { Fire }
 import ./game { Choice, Event, Game, is_same_but_for_crews, threatens_a_home }
 import ./grid { Spot }
 import ./maps
-import ./orders { Orders, Outcome }
+import ./orders { Orders, Outcome, is_no_sooner }
 import ./plan { Plan, Ruling, decision, is_at_our_doors, says }
 import ./report
 import ./story
@@ -91,6 +91,11 @@ fn Session.obey(edit self, command: Command) -> List<Text> {
   // If the line leaves a fire waiting at our doors, the lookout has said so, now or earlier.
   claim if owes_a_warning(@game) {
     identical(@game, old @game) or report.alarm(:at_our_doors) called
+  }
+
+  // Making an order rarer, before it's due, never spends money or changes the land.
+  claim if command is :order(job, interval) and is_no_sooner(old @orders, job, interval, old @game) {
+    identical(@game, old @game)
   }
 
   // An answer to one fire never becomes a standing one.
