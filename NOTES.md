@@ -26,6 +26,7 @@
 14. If I let crews go and no order goes ahead, only my crews and my money change.
 15. Once a fire has been put to me, it never burns on at our doors, from day 2 on, unless the lookout
     has told me so.
+16. Giving a longer interval to an order that isn't overdue never spends money or changes the land.
 
 ## Other rules
 - A tenure ends after 100 years, when the last home burns, or on `quit`. The end of input just exits.
@@ -69,8 +70,8 @@
   waits out a drought, but one that's ordered just once may go ahead.
 - When `crews` leaves me with fewer crews than I had, each overdue standing order is tried again at
   once, just as at the start of a spring. Those that fell due in one year go as `orders` lists them.
-- An order that I give again is a new one, and is due at once, even if the one that it replaces was
-  carried out this spring.
+- An order is given again if its task and area are those of one that's listed, whichever corners I
+  name. One that I've canceled is forgotten, so giving it after that makes a new order.
 - Once any planned burn has burned homes or killed the old tree, that spring's standing burns wait,
   whatever they would cost, and stay overdue, even if I let crews go. Standing thinning goes ahead,
   and so does any burn that I then order at the prompt.

@@ -43,6 +43,16 @@ next to a home may have lit it by day 2. A fire that's out brings no call. A sta
 watch a fire at our doors, but doesn't use up the call: if the fire is then put to you, you get it
 on the first day that the fire is there, that day included.
 
+### Changing a standing order
+
+Give an order again to change its interval. If it isn't overdue, the interval, changed or not, counts
+from the year that it was last carried out or wasn't needed. If that gives a future year, the order
+keeps its number and is next due then, and you just see its line from `orders`:
+
+    1. burn U7-V12 every 20: next in 1931, and $42k as it stands
+
+Otherwise, or if it's overdue, it's a new order, which is listed last and tried at once.
+
 ### Putting saved wages to work
 
 A standing order that's short of money waits, and is overdue. When `crews` leaves you with fewer
@@ -141,9 +151,11 @@ There's no saved game, but a seed and the same lines replay one exactly.
   its own for the rest of that spring, even if you let crews go. That thinning still goes ahead, and
   so does a burn that you order at the prompt, is only tested.
 - An order is tried only when it's due. One that's carried out, or isn't needed, is next due its own
-  interval from this year, so it isn't done twice in a spring unless you give it again. That's
-  proved for the tries at the start of a spring and after `crews`. For the first try, as you give
-  the order, it's only tested.
+  interval from this year, so it isn't due twice in a spring. That's proved for the tries at the
+  start of a spring and after `crews`. For the first try, as you give the order, it's only tested.
+- Giving the same or a longer interval to an order that isn't overdue spends no money and leaves the
+  land as it is. An order that only gets a new date keeps its number, and its date moves by just the
+  change in its interval. Whether a shorter interval makes it a new order is only tested.
 - Trying the orders that are due changes no order's number. If they all wait, it changes nothing.
 - If you keep your crews, hire more or are refused, no order goes ahead. If you let crews go and no
   work is paid for, only your crews and their wages change, and the due date of any order that

@@ -5,7 +5,9 @@ In spring
                     into crowded pines, or escape, most of all in a drought
   burn U7-V12 every 8
                     a standing order, to thin or burn now and every 8 years;
-                    it waits if money is short, and a burn waits out a drought
+                    it waits if money is short, and a burn waits out a drought;
+                    give it again to change the years, which count from its
+                    last time; it's tried now only if it's overdue or now due
   crews 3           keep this many crews, at $15k each a year; let some go,
                     and the overdue standing orders are tried again at once
   next              go on into summer (n for short)

@@ -5,11 +5,15 @@ import ./game { Event, Game }
 import ./weather { Years }
 import ./work { Job, NothingToDo }
 
+// An order that isn't overdue was last carried out, or wasn't needed, one interval before it's due.
 pub data Order { job: Job, interval: Years, due: Int }
+
+fn Order.due_with(self, interval: Years) -> Int { @due - @interval + interval }
 
 pub type Outcome =
   | done(Event)
   | not_needed(Job)
+  | rescheduled(number: Int)
   | waits_for_money(Job, Shortfall)
   | waits_for_rain(Job)
   | waits_after_loss(Job)
@@ -18,11 +22,37 @@ pub type Orders { pub readonly list: List<Order> = [] }
 
 pub fn Orders.new() -> Orders { Orders {} }
 
-// Gives an order, in place of any for the same job, and tries it at once.
+// Gives an order, in place of any for the same job, and tries it at once. But if that one isn't
+// overdue, and wouldn't be due by now with this interval, it only gets the interval and a new date.
 pub fn Orders.give(edit self, job: Job, interval: Years, edit game: Game) -> Outcome {
   claim if is_no_sooner(old self, job, interval, old game) { identical(game, old game) }
 
-  var order = Order { job, interval, due: game.forest.year }
+  // An order that only gets a new date keeps its number, and nothing else happens.
+  claim if result is :rescheduled(number) {
+    identical(game, old game)
+      and @list.size == (old @list).size
+      and (old @list).get(number - 1) is some(was)
+      and was.job == job
+      and every at, order in @list {
+        if at == number - 1 {
+          order.job == job
+            and order.interval == interval
+            and order.due - interval == was.due - was.interval
+            and min(order.due, was.due) > game.forest.year
+        } else {
+          order == (old @list)[at]
+        }
+      }
+  }
+
+  year = game.forest.year
+  if @list.find_where(had => had.job == job and had.due > year and had.due_with(interval) > year)
+      is some(at) {
+    @list[at] = Order { job, interval, due: @list[at].due_with(interval) }
+    return :rescheduled(at + 1)
+  }
+
+  var order = Order { job, interval, due: year }
   outcome = order.attempt(edit game)
   @list.retain(other => other.job != job)
   @list.push(order)

@@ -34,7 +34,7 @@ test "an order that the budget can't meet waits, and goes first the next year" {
 test "an order replaces the same job's, and can be canceled by its number" {
   var game = Game.new(7), orders = Orders {}
   _ = orders.give(job(:thin, "q14"), 5, edit game)
-  expect orders.give(job(:thin, "q14"), 9, edit game) is :not_needed(_)
+  expect orders.give(job(:thin, "q14"), 9, edit game) == :rescheduled(1)
   expect orders.cancel(each(0, 2, Int.min_value())) is none
   expect orders.cancel(1)?.interval == 9 and orders.list.is_empty()
 }

@@ -72,17 +72,19 @@ pub fn briefing(game: Game) -> List<Text> {
   ]
 }
 
+pub fn order(orders: Orders, number: Int, game: Game) -> Text {
+  shown = orders.list[number - 1]
+  timing = if shown.due <= game.forest.year { "overdue" } else { "next in {calendar(shown.due)}" }
+  cost = money(shown.job.cost(game.forest.land))
+  "{number}. {shown.job.name()} every {shown.interval}: {timing}, and {cost} as it stands"
+}
+
 pub fn order_list(orders: Orders, game: Game) -> List<Text> {
   if orders.list.is_empty() {
     return ["You have no standing orders. Give one as in burn U7-V12 every 8."]
   }
 
-  List.filled_by(orders.list.size, at => {
-    order = orders.list[at]
-    timing = if order.due <= game.forest.year { "overdue" } else { "next in {calendar(order.due)}" }
-    cost = money(order.job.cost(game.forest.land))
-    "{at + 1}. {order.job.name()} every {order.interval}: {timing}, and {cost} as it stands"
-  })
+  List.filled_by(orders.list.size, at => order(orders, at + 1, game))
 }
 
 pub fn rule(plan: Plan, number: Int) -> List<Text> {

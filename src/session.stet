@@ -94,7 +94,8 @@ fn Session.obey(edit self, command: Command) -> List<Text> {
   }
 
   // Making an order rarer, before it's due, never spends money or changes the land.
-  claim if command is :order(job, interval) and is_no_sooner(old @orders, job, interval, old @game) {
+  claim if command is :order(job, interval)
+      and is_no_sooner(old @orders, job, interval, old @game) {
     identical(@game, old @game)
   }
 
@@ -333,6 +334,7 @@ fn Session.tell_of_order(edit self, outcome: Outcome) -> List<Text> {
   match outcome {
     :done(event) => @tell(event)
     :not_needed(job) => ["There's no need to {job.name()} this time."]
+    :rescheduled(number) => [report.order(@orders, number, @game)]
     :waits_for_money(job, short) => [report.order_shortfall(job, short)]
     :waits_for_rain(job) => ["The order to {job.name()} waits for the drought to end."]
     :waits_after_loss(job) => ["The order to {job.name()} waits, after that loss."]
