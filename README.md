@@ -28,7 +28,8 @@ It reads and prints whole lines of plain text, and `help` lists every command. W
 Some things that a warden learns:
 - `^` pines are safe from a fire below, `A` pines are not, and `M` pines need a saw before a match.
 - Fire runs uphill, which is north, and downwind. Most winds blow toward the village.
-- No crew can touch a crown fire. It drops to the ground where the pines are open.
+- No crew can touch a crown fire. It can run through open pines, the more so with fuel beneath them,
+  so a thinned firebreak needs burning too.
 - Homes catch from wood and young trees beside them, from crown fires, and from embers.
 - Planned burns are dear. Lightning in mild weather clears the same fuel for nothing.
 
@@ -179,7 +180,7 @@ defined once, for both the game and its proofs, and are checked by tests.
 **Checked as it runs:** that work is done only in spring, that a choice is made only while a fire
 waits for one, and that crews put out only what's burning.
 
-**Only tested:** that fires do spread and crown, and how readily; how much a crew does in a day; the
+**Only tested:** that fires do spread and crown, and how readily; the tip about firebreaks; how much a crew does in a day; the
 rest of standing orders; rebuilding; that the lookout makes no needless call, and that neither
 a call nor a plan changes how a watched fire ends; that your plan keeps just the rules that you've
 added and not dropped; that you aren't asked when a rule could answer; which headline a call gets,

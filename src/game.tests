@@ -133,6 +133,13 @@ test "a fire that's watched through its calls ends just as if there had been non
   expect calls > 0
 }
 
+test "a crown fire can run through open pines" {
+  fire = played(153, 7, :fight).forest.fires[7]
+  expect fire.burns.count(
+    (spot, burn) => burn.is_crowning() and fire.land.at(spot).cover() == :open
+  ) == 29
+}
+
 test "the village pays more to a warden who puts fires out" {
   seed = each(0..10)
   expect played(seed, 10, :fight).budget.grant > played(seed, 10, :watch).budget.grant

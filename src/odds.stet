@@ -90,3 +90,10 @@ test "fire runs best uphill, downwind, and through dry, heavy fuel" {
   expect of_spread(light, false, light, :east, :tinder, still) > level
   expect of_spread(light, false, heavy, :east, :dry, still) > level
 }
+
+test "a crown fire runs through open pines the more readily with fuel beneath them" {
+  gale = Wind { toward: :east, strength: :gale }
+  (burned, slash) = (Patch { grass: 60, crowns: 50 }, Patch { grass: 60, wood: 90, crowns: 50 })
+  expect slash.cover() == :open
+  expect of_crown_run(burned, :tinder, gale) < of_crown_run(slash, :tinder, gale)
+}

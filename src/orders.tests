@@ -172,3 +172,27 @@ test "fighting everything works at first and then costs the forest, watching cos
   expect watcher.homes > fighter.homes
   expect burner.homes * 5 < fighter.homes and burner.old_trees * 5 < fighter.old_trees
 }
+
+// Counts the old trees that die, on sixty mountains, with these standing orders all around them.
+fn guarded_trees_lost(tasks: [Task]) -> Int {
+  var lost = 0
+  for seed in 0..60 {
+    var game = Game.new(seed), orders = Orders {}
+    tree = game.forest.old_tree
+    area = Area.between(tree.moved(:northwest) else tree, tree.moved(:southeast) else tree)
+    for task in tasks { _ = orders.give(Job { task, area }, 5, edit game) }
+    for year in 2..=101 {
+      game.play_until(year, :fight)
+      _ = orders.carry_out(edit game)
+    }
+
+    if not game.forest.is_tree_alive() { lost += 1 }
+  }
+
+  lost
+}
+
+test "a thinned firebreak needs burning too" {
+  set_time_limit(120s)
+  expect guarded_trees_lost([:thin]) >= 5 and guarded_trees_lost([:thin, :burn]) == 0
+}
