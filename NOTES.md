@@ -1,8 +1,7 @@
 # Notes
 
 ## Open questions
-- Does an order that isn't needed "go ahead", for rule 14? For now it does, since letting crews go
-  is also to make it next due its own interval from this year. That date is all that it changes.
+None.
 
 ## Rules that must always hold
 1. Fire spreads only through fuel, or by windblown embers from a burning patch.
@@ -23,7 +22,8 @@
 12. A plan changes only who answers. A fire that's watched throughout ends as it would have, and with
     no rules the game is as it is without a plan.
 13. Letting crews go never carries out an order that isn't due, and none twice in one spring.
-14. If I let crews go and no order goes ahead, only my crews and my money change.
+14. If I let crews go and no order goes ahead, only my crews and my money change. An order that isn't
+    needed counts as going ahead.
 15. Once a fire has been put to me, it never burns on at our doors, from day 2 on, unless the lookout
     has told me so.
 16. Giving a longer interval to an order that isn't overdue never spends money or changes the land.
