@@ -33,6 +33,15 @@ grep every moves > orders
 "$PROGRAM" --seed 7 < moves > out
 expect_text out 'The century is over.'
 
+# The same orders, each given again with another interval in every spring.
+{
+  cat orders
+  for year in $(seq 200); do sed "s/every 1/every $((year % 3 + 1))/" orders; printf 'next 1 fight\nfight\n'; done
+} > moves
+"$PROGRAM" --seed 7 < moves > out
+expect_text out ' every 3: next in '
+expect_text out 'The century is over.'
+
 # A long plan, with a rule about each patch in each wind. It fights every strike, so it never asks.
 for column in A B C D E F G H I J K L M N O P Q R S T U V W X; do
   for row in $(seq 14); do
