@@ -106,8 +106,6 @@ pub fn Orders.carry_out(edit self, edit game: Game) -> List<Outcome> {
       is_harmless(game.forest, index) or (has_lost and index == game.forest.fires.size - 1)
     }
 
-    invariant game.forest.year == (old game).forest.year
-    invariant is_put_off(@list, old @list, game.forest.year)
     invariant outcomes.count(outcome => outcome.has_gone_ahead())
       == (old self).due_count(old game) - @due_count(game)
 

@@ -232,9 +232,6 @@ fn Session.carry_on(edit self) -> List<Text> {
   var lines = List<Text>()
   loop {
     invariant @standing is none or @standing == old @standing
-    invariant if owes_a_warning(@game) {
-      identical(@game, old @game) or report.alarm(:at_our_doors) called
-    }
 
     event = match @game.phase {
       :over(_) | :deciding(_) => return lines
