@@ -8,8 +8,6 @@ import ./work { Job, NothingToDo }
 // An order that isn't overdue was last carried out, or wasn't needed, one interval before it's due.
 pub data Order { job: Job, interval: Years, due: Int }
 
-fn Order.due_with(self, interval: Years) -> Int { @due - @interval + interval }
-
 pub type Outcome =
   | done(Event)
   | not_needed(Job)
@@ -19,6 +17,10 @@ pub type Outcome =
   | waits_after_loss(Job)
 
 pub type Orders { pub readonly list: List<Order> = [] }
+  // No job has two orders.
+  claim every at, order in @list {
+    every earlier in @list[..at] { earlier.job != order.job }
+  }
 
 pub fn Orders.new() -> Orders { Orders {} }
 
@@ -46,15 +48,19 @@ pub fn Orders.give(edit self, job: Job, interval: Years, edit game: Game) -> Out
   }
 
   year = game.forest.year
-  if @list.find_where(had => had.job == job and had.due > year and had.due_with(interval) > year)
-      is some(at) {
-    @list[at] = Order { job, interval, due: @list[at].due_with(interval) }
-    return :rescheduled(at + 1)
+  if @list.find_where(had => had.job == job) is some(at) {
+    had = @list[at]
+    due = had.due - had.interval + interval
+    if had.due > year and due > year {
+      @list[at] = Order { job, interval, due }
+      return :rescheduled(at + 1)
+    }
+
+    _ = @list.remove(at)
   }
 
   var order = Order { job, interval, due: year }
   outcome = order.attempt(edit game)
-  @list.retain(other => other.job != job)
   @list.push(order)
   outcome
 }
