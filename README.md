@@ -180,11 +180,11 @@ defined once, for both the game and its proofs, and are checked by tests.
 **Checked as it runs:** that work is done only in spring, that a choice is made only while a fire
 waits for one, and that crews put out only what's burning.
 
-**Only tested:** that fires do spread and crown, and how readily; the tip about firebreaks; how much a crew does in a day; the
-rest of standing orders; rebuilding; that the lookout makes no needless call, and that neither
-a call nor a plan changes how a watched fire ends; that your plan keeps just the rules that you've
-added and not dropped; that you aren't asked when a rule could answer; which headline a call gets,
-and which fires get a closing map; that planned burns and the rivals ignore your plan; that a loss
-ends a run of years; that the maps, summaries, `look` and the tree's story show what happened; the
-verdict and the reckoning; and the balance, which is that fighting everything costs the forest,
-watching everything costs homes, and planned burns save both.
+**Only tested:** that fires do spread and crown, and how readily; the tip about firebreaks; how much
+a crew does in a day; the rest of standing orders; rebuilding; that the lookout makes no needless
+call, and that neither a call nor a plan changes how a watched fire ends; that your plan keeps just
+the rules that you've added and not dropped; that you aren't asked when a rule could answer; which
+headline a call gets away from our doors, and which fires get a closing map; that planned burns and
+the rivals ignore your plan; that a loss ends a run of years; that the maps, summaries, `look` and
+the tree's story show what happened; the verdict and the reckoning; and the balance, which is that
+fighting everything costs the forest, watching everything costs homes, and planned burns save both.
