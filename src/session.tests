@@ -73,7 +73,8 @@ test "once a run of years is over, a burn that escapes is mapped as usual" {
 test "stop ends a run of years at the coming spring" {
   var session = at_first_strike(7)
   year = session.game.forest.year
-  _ = session.say("stop")
+  expect session.answer("thin Q14") == "There's a fire to see to first."
+  expect session.answer("stop") == "You'll be asked for orders each spring."
   while session.game.phase is :deciding(_) { _ = session.say("fight") }
   expect session.game.forest.year == year + 1
 }
@@ -519,6 +520,11 @@ test "a fire that's put to me beside only the homes that it has burned isn't at 
   call = session.say("next 1 watch")
   expect call.starts_with("\nThe lookout calls on day 13: rule 1 of your plan applies!\n")
   expect call.contains("The fire is 1 patch from the village.")
+  expect session.outline("watch").starts_with("""
+    (map)
+    Fire 1, at R9, watched: 87 patches. 15 HOMES BURNED. It scarred the old tree.
+    After that, you take things a year at a time again.
+    """)
 }
 
 test "while I watch, the lookout calls when a fight or ask rule begins to fit, and sends no crews" {
@@ -734,6 +740,135 @@ test "if saved wages pay for a burn that takes the last home, the tenure ends at
   text = session.say("crews 1")
   expect text.starts_with("Fire 48, at V7-X12, a planned burn: 12 patches. 5 HOMES BURNED.\n\n===")
   expect text.count("In 1948 the last home burns") == 1 and not text.contains("C10-D11")
+}
+
+test "the example in README.md plays as it's shown" {
+  var session = Session.new(7)
+  expect session.say("look Q14").starts_with("Q14: crowded pines\n")
+  expect session.say("thin Q14-S14") == """
+    Thinned 3 patches at Q14-S14.
+    > $58k to spend, and 2 crews paid. Thin, burn, crews or next?
+    """
+  expect session.say("burn U7-V12 every 8") == """
+    Fire 1, at U7-V12, a planned burn: 13 patches.
+    > $16k to spend, and 2 crews paid. Thin, burn, crews or next?
+    """
+  expect session.outline("next") == """
+
+    Lightning strikes F8, in open pines.
+    (map)
+    The fuel is dry. There's a breeze toward the northwest, and rain is 7 days
+    off. The fire is 17 patches from the village.
+    > You have 2 crews. Fight or watch?
+    """
+  expect session.say("watch").starts_with("Fire 2, at F8, watched: 9 patches.\n\n== 1912, year 2")
+  expect session.say("next 20 fight").contains("Pines: 153 open, 121 crowded, 11 choked.")
+  expect session.answer("tree")
+    .ends_with("1912  Lightning at R5, and your crews fought it. A shallow scar.")
+  expect session.say("quit").ends_with("""
+    You hand in your badge in 1932.
+
+    Under the same lightning                 You    Fought all   Watched all
+      Lightning fires                         28            28            25
+      Planned burns                            3             0             0
+      Homes burned                             0             0            15
+      Patches lost to crown fire               0             0             0
+      Open pines left                        153           115           276
+      Crowded or choked pines                132           170             9
+      The old tree                        1 scar        1 scar       2 scars
+    """)
+}
+
+test "a line that does nothing gets its reason, and costs nothing" {
+  (line, reason) = each(
+    ("dance", "I don't follow that. Say help for the commands."),
+    ("look Z9", "Name a patch from A1 to X14, as in look U9."),
+    ("map rain", "The maps are: map, map grass, map wood, map young, map crowns and map fires."),
+    ("fire", "Give the fire's number, as in fire 12. Say log to list them."),
+    ("log", "There have been no fires in your time."),
+    ("thin W8", "Nothing there needs thinning."),
+    ("burn A1", "There isn't enough fuel there to carry a burn."),
+    ("burn A1-X14", "That costs $900k, and you have $70k left this year."),
+    ("crews 0", "Say how many crews to have, as in crews 3. You always keep at least one."),
+    ("cancel", "Give the order's number, as in cancel 2. Say orders to list them."),
+    ("cancel 1", "There's no order 1."),
+    ("orders", "You have no standing orders. Give one as in burn U7-V12 every 8."),
+    ("next 101", "Say next, next 10, next 10 fight or next 10 watch, with 1 to 100 years."),
+  )
+  var session = Session.new(7)
+  expect session.answer(line) == reason and session.game.budget.left() == 70
+}
+
+test "an empty line gets just the prompt" {
+  var session = Session.new(7)
+  expect session.say("") == "> $70k to spend, and 2 crews paid. Thin, burn, crews or next?"
+}
+
+test "a job that can't be read gets advice about its own task" {
+  var session = Session.new(7)
+  (line, task) = each(("thin", "thin"), ("burn A1 every 0", "burn"))
+  expect session.answer(line) == """
+    Name a patch or two corners, from A1 to X14, as in {task} U7-V12. To repeat it,
+    add every 10, with 1 to 100 years.
+    """
+}
+
+test "until a fire is out, only the map shows it" {
+  var session = with_fire_at_the_tree()
+  expect session.answer("tree").ends_with("No fire has scarred it.")
+  expect session.answer("look Q6").ends_with("No fire has reached it in your time.")
+  expect session.answer("log") == "There have been no fires in your time."
+  expect session.say("map").contains("\n  9 ^ ^ ^ ^ ^ ^ ^ ^ ^ ~ ^ ^ ^ * * * ^ ^ ^ ^ ^ ^ H H ")
+  expect session.say("quit").starts_with("""
+    You leave with the fire still burning.
+    Fire 1, at O5, watched: 45 patches. It scarred the old tree.
+    """)
+}
+
+test "a crown fire's path shows in the log, in the maps and in a look at its last patch" {
+  var session = after(153, ["next 5 fight"])
+  summary = "Fire 8, at D10, fought: 67 patches, 40 in the crowns."
+  expect session.say("map").contains("\n  3 ^ ^ ^ A A A A ^ ")
+  expect session.say("next 1 fight").starts_with(summary)
+  expect session.answer("log").ends_with("1916: {summary}")
+  expect session.say("fire 8").contains("\n  3 ^ # # . A A A ^ ")
+  expect session.say("map fires").contains("\n  3 - # # . - - - - ")
+  expect session.say("map crowns").contains("\n  3 5 . . 5 5 6 5 6 ")
+  expect session.answer("look B3")
+    .ends_with("It last burned in 1916, in fire 8: caught from C4, and ran through the crowns.")
+}
+
+test "an overdue burn that's given again is lit even after a loss, and a canceled one is forgotten" {
+  var session = after(4833, ["crews 5", "burn U10-V13 every 5", "burn V7-V9", "crews 1"])
+  (line, listed) =
+    ("burn U10-V13 every 9", "1. burn U10-V13 every 9: next in 1920, and $0k as it stands")
+  expect session.answer(line) == "Fire 2, at U10-V13, a planned burn: 9 patches. 5 HOMES BURNED."
+  expect session.answer(line) == listed
+  expect session.answer("cancel 1") == "Canceled the order to burn U10-V13."
+  expect session.answer(line) == "There's no need to burn U10-V13 this time."
+  expect session.answer("orders") == listed
+}
+
+test "a run of years that loses the last home ends in the reckoning, and I can only look around" {
+  var session = Session.new(1314)
+  text = session.say("next 3 watch")
+  expect text.contains("40 HOMES BURNED. It\nscarred the old tree.\n\n=====")
+  expect text.ends_with("""
+    The warden who watched all lost the last home in 1912, and served no longer.
+    > Your time is over. Look around, or quit.
+    """)
+  expect session.answer("watch") == "Nothing is burning."
+  expect session.answer(each("next 3 watch", "next", "thin Q14")) == "You're no longer the warden."
+  expect session.answer("plan watch") == "Rule 1: watch."
+  expect session.answer("log").starts_with("1911: Fire 1, at S3, watched: 1 patch.")
+}
+
+test "a standing burn and a plan can see out a century, and earn the best verdict" {
+  var session = after(8, ["crews 1", "burn U6-X13 every 8", "plan watch", "plan fight doors"])
+  text = session.say("next 100")
+  expect text.contains("The century is over. They name the mountain after you.")
+  expect text.contains("  Lightning fires                        105           118            66\n")
+  expect text.contains("  Planned burns                            8             0             0\n")
 }
 
 // Anything that a player might type, with areas small enough to be paid for.
