@@ -1,4 +1,5 @@
 // What crews can do against a fire.
+import random { Rng }
 import ./fire { Fire }
 import ./grid { Spot }
 
@@ -23,5 +24,14 @@ pub fn fight(edit fire: Fire, crews: u8) {
       fire.douse(spot)
       effort_left -= effort
     }
+  }
+}
+
+pub fn fight_until_out(edit fire: Fire, crews: u8, edit rng: Rng) {
+  claim every spot, burn in (old fire).burns { fire.burns.get(spot) == burn }
+
+  while not fire.is_out() {
+    fight(edit fire, crews)
+    fire.advance(edit rng)
   }
 }

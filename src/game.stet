@@ -7,17 +7,16 @@ import ./fire { Fire }
 import ./forest { Forest }
 import ./goodwill { Goodwill }
 import ./grid { Area, Spot }
-import ./plan { Plan, has_news }
+import ./lookout {
+  Alarm, Lookout, Reason, Responder, has_crept_into_a_home, is_at_our_doors_after_day_1,
+}
+import ./plan { no_plan }
 import ./weather { Climate, Season, Strike, Weather, century }
 import ./work { Job, NothingToDo }
 
 const burn_crews = 2  // They come with a planned burn, and put out what gets over its line.
 
 pub type Choice = fight | watch
-
-// A reason for the lookout to call about a fire that's being watched. Of those that arise on one
-// day, the call names the first.
-pub type Alarm = at_our_doors | near_village | crowning | gale
 
 pub type Ending = served | village_lost
 
@@ -30,13 +29,15 @@ pub type Phase =
 pub type Event =
   | fizzled(Spot)  // lightning found nothing to burn
   | struck
-  | alarm(Alarm)
-  | burned_a_day  // and gave the lookout no reason to call
-  | rule_applies(number: Int)
   | thinned(area: Area, count: Size)
   | fire_out(index: Size)          // its position in the forest's log
   | new_year(crews_before: Crews)  // the new grant may not pay for them all
   | ended
+
+// How a fire stands after an answer.
+pub type FireStatus =
+  | waiting(Reason)
+  | out(index: Size)  // its position in the forest's log
 
 pub type Game {
   pub readonly seed: Int,
@@ -45,7 +46,7 @@ pub type Game {
   pub readonly phase: Phase = :spring,
   pub readonly goodwill: Goodwill = goodwill.neutral,
   pub readonly budget: Budget = Budget.new(goodwill.grant(goodwill.neutral), 2),
-  pub readonly is_warned: Bool = false,  // the latest fire's call about our doors has been answered
+  pub readonly lookout: Lookout = Lookout.new(),  // for the latest fire
   strikes_seen: Size = 0,
   rng: Rng,
 }
@@ -54,6 +55,14 @@ pub type Game {
 
   // No crews have been sent to it.
   claim if @phase is :deciding(fire) { fire.fought_from is none }
+
+  // The lookout counts an alarm as answered only if this fire has earned it. It may have left our
+  // doors since.
+  claim if @phase is :deciding(fire) {
+    every alarm: Alarm {
+      if alarm != :at_our_doors and @lookout.answered.has(alarm) { lookout.has_earned(fire, alarm) }
+    }
+  }
 
   // A year has one grant, and what's spent of it stays spent.
   claim every method {
@@ -150,7 +159,7 @@ pub fn Game.do_job(edit self, job: Job) -> Event {
       @forest.thin(spots)
       :thinned(job.area, spots.size)
     }
-    :burn => @record(planned_burn(@forest, job.area, @season.climate, edit @rng))
+    :burn => :fire_out(@record(planned_burn(@forest, job.area, @season.climate, edit @rng)))
   }
 }
 
@@ -165,11 +174,7 @@ fn planned_burn(forest: Forest, area: Area, climate: Climate, edit rng: Rng) -> 
 
   weather = Weather.for_planned_burn(climate, edit rng)
   var fire = Fire.light(forest.year, :planned, forest.land, weather, area, edit rng)
-  while not fire.is_out() {
-    crews.fight(edit fire, burn_crews)
-    fire.advance(edit rng)
-  }
-
+  crews.fight_until_out(edit fire, burn_crews, edit rng)
   fire
 }
 
@@ -224,7 +229,7 @@ pub fn Game.advance(edit self) -> Event {
       and fire.origin == Area { first: strike.spot, last: strike.spot }
       and fire.weather == strike.weather
       and fire.day == 0
-      and not @is_warned
+      and not @lookout.has_warned()
   }
 
   // Each spring's grant comes from the goodwill that's left after the winter.
@@ -256,7 +261,7 @@ fn Game.strike(edit self, strike: Strike) -> Event {
   origin = Area.between(strike.spot, strike.spot)
   @phase =
     :deciding(Fire.light(@forest.year, :lightning, @forest.land, strike.weather, origin, edit @rng))
-  @is_warned = false
+  @lookout = Lookout.new()
   :struck
 }
 
@@ -277,15 +282,12 @@ fn Game.close_year(edit self) -> Event {
   :new_year(crews_before)
 }
 
-// Fights the fire until it's out. Or watches it until it's out, there's a new alarm, a fight or ask
-// rule of the plan begins to fit, or its one day is up. An answer that's for one day is a rule's or
-// a standing one, and any other is the warden's in person.
+// Fights the fire until it's out, or watches it until it's out or needs another choice.
 pub fn Game.respond(
   edit self,
   choice: Choice,
-  plan: Plan = Plan.new(),
-  is_for_one_day: Bool = false,
-) -> Event {
+  responder: Responder = :warden(no_plan),
+) -> FireStatus {
   require @phase is :deciding(_)
 
   // Neither choice costs any money.
@@ -295,25 +297,25 @@ pub fn Game.respond(
   claim before crews.fight(_, count) { choice == :fight and count == (old @budget).crews }
 
   // The fire either waits for another choice, or goes into the log and is judged by the village.
-  claim if result is not :fire_out(_) {
+  claim if result is :waiting(_) {
     choice == :watch
       and @phase is :deciding(_)
       and identical(@forest, old @forest)
       and @goodwill == old @goodwill
   }
 
-  claim if result is :fire_out(_) {
+  claim if result is :out(_) {
     @forest.fires.size == (old @forest).fires.size + 1
       and @forest.fires.last() is some(fire)
       and @goodwill == goodwill.after_fire(old @goodwill, fire)
   }
 
-  claim if result is :fire_out(_) {
+  claim if result is :out(_) {
     @forest.fires.last() is some(fire) and is_just_after(@forest, fire)
   }
 
   // The log, and so the village, takes it for fought only if it was.
-  claim if result is :fire_out(_) {
+  claim if result is :out(_) {
     @forest.fires.last() is some(fire) and (fire.fought_from is not none) == (choice == :fight)
   }
 
@@ -326,39 +328,27 @@ pub fn Game.respond(
     }
   }
 
-  // A watched fire never burns on for a day near the village, in the crowns or in a gale, unless it
-  // had already come to that when the warden chose to watch.
+  // A watched fire never burns on past a reason for the lookout to call.
   claim before Fire.advance(burning, _) {
     choice == :fight
-      or (old @phase is :deciding(seen) and every alarm: Alarm {
-        if alarm != :at_our_doors and has_earned(burning, alarm) { has_earned(seen, alarm) }
-      })
+      or (old @phase is :deciding(seen)
+        and lookout.may_burn_on(burning, seen, responder, (old @lookout).has_warned()))
   }
 
   // Only the warden in person, about a fire that's at our doors, can use up that call.
   claim old @phase is :deciding(seen)
-    and @is_warned == (old @is_warned or (not is_for_one_day and threatens_a_home(seen)))
-
-  // Until then, it burns on there only for the very day that an answer was given.
-  claim before Fire.advance(burning, _) {
-    choice == :fight
-      or not threatens_a_home(burning)
-      or old @is_warned
-      or (old @phase is :deciding(seen)
-        and threatens_a_home(seen)
-        and (burning.day == seen.day or not is_for_one_day))
-  }
+    and @lookout.has_warned()
+      == ((old @lookout).has_warned()
+        or (responder is :warden(_) and is_at_our_doors_after_day_1(seen)))
 
   // On each day that it waits there, the call says so, whatever else has happened.
-  claim if @phase is :deciding(fire) {
-    (result == :alarm(:at_our_doors)) == (threatens_a_home(fire) and not @is_warned)
-  }
+  claim (result == :waiting(:alarm(:at_our_doors))) == owes_a_warning(self)
 
   // Until someone chooses to watch it there, only an ember or the strike's own flames can cost the
   // warden a home.
   claim if choice == :watch
       and old @phase is :deciding(seen)
-      and not (old @is_warned or threatens_a_home(seen)) {
+      and not ((old @lookout).has_warned() or is_at_our_doors_after_day_1(seen)) {
     if @phase is :deciding(fire) {
       not has_crept_into_a_home(fire, seen.day)
     } else {
@@ -366,62 +356,29 @@ pub fn Game.respond(
     }
   }
 
-  // A watched fire never burns past its one day, or on from a day when a fight or ask rule has
-  // begun to fit.
-  claim before Fire.advance(burning, _) {
-    choice == :fight
-      or (old @phase is :deciding(seen) and burning.day == seen.day)
-      or not (is_for_one_day or has_news(plan, burning))
-  }
-
   :deciding(waiting) = @phase else panic("no fire is burning")
   var fire = waiting
-  var used = alarms(fire)
-
-  // A fire at our doors is put to the warden with that call, and nobody else can use it up.
-  if not is_for_one_day and used.has(:at_our_doors) { @is_warned = true }
-  used.retain(alarm => alarm != :at_our_doors)
-  if @is_warned { used.push(:at_our_doors) }
-  if choice == :fight { fire.send_crews() }
-  while not fire.is_out() {
-    invariant (fire.fought_from is not none) == (choice == :fight)
-    invariant choice == :fight
-      or @is_warned
-      or threatens_a_home(waiting)
-      or not has_crept_into_a_home(fire, waiting.day)
-
-    invariant choice == :fight or fire.is_out() or identical(fire, waiting) or every alarm: Alarm {
-      if has_earned(fire, alarm) { used.has(alarm) }
+  @lookout.note_answer(fire, responder)
+  match choice {
+    :fight => {
+      fire.send_crews()
+      crews.fight_until_out(edit fire, @budget.crews, edit @rng)
     }
-
-    invariant choice == :fight
-      or fire.is_out()
-      or fire.day == waiting.day
-      or not (is_for_one_day or has_news(plan, fire))
-
-    if choice == :fight { crews.fight(edit fire, @budget.crews) }
-    spec yesterday = fire
-    fire.advance(edit @rng)
-    proof flames_threaten_first(yesterday, fire, waiting.day)
-    if choice == :fight or fire.is_out() { continue }
-    event: Event = if alarms(fire).first_where(alarm => not used.has(alarm)) is some(alarm) {
-      :alarm(alarm)
-    } else if plan.newly_fitting(fire) is some(number) {
-      :rule_applies(number)
-    } else if is_for_one_day {
-      :burned_a_day
-    } else {
-      continue
+    :watch => if @lookout.watch(edit fire, responder, edit @rng) is some(reason) {
+      @phase = :deciding(fire)
+      return :waiting(reason)
     }
-
-    // This keeps the proof about the call's reason quick.
-    prove used.has(:at_our_doors) == @is_warned
-    @phase = :deciding(fire)
-    return event
   }
 
   @phase = :summer
-  @record(fire)
+  :out(@record(fire))
+}
+
+// A fire is waiting at our doors, and the warden has yet to answer a call about that.
+pub spec fn owes_a_warning(game: Game) -> Bool {
+  game.phase is :deciding(fire)
+    and is_at_our_doors_after_day_1(fire)
+    and not game.lookout.has_warned()
 }
 
 // The warden walks away from a fire. It burns no further, and goes into the log as it stands.
@@ -455,56 +412,8 @@ spec fn is_later_state(fire: Fire, earlier: Fire) -> Bool {
     and every spot, burn in earlier.burns { fire.burns.get(spot) == burn }
 }
 
-// It's in or next to a standing home today, which is later than the strike's day 0.
-pub spec fn threatens_a_home(fire: Fire) -> Bool {
-  fire.day >= 1 and plan.is_at_our_doors(fire, fire.day)
-}
-
-// Since that day a home has caught from flames next door, later than the strike's own could have
-// reached it.
-spec fn has_crept_into_a_home(fire: Fire, since: Int) -> Bool {
-  any spot, burn in fire.burns {
-    fire.land.at(spot).ground == :homes and burn.cause is :flames(_) and burn.day > max(since, 1)
-  }
-}
-
-// Flames that take a home were beside it the day before.
-proof fn flames_threaten_first(yesterday: Fire, today: Fire, since: Int) {
-  require today.land == yesterday.land and today.day == yesterday.day + 1
-  require every spot, burn in yesterday.burns { today.burns.get(spot) == burn }
-  require every spot, burn in today.burns { yesterday.burns.has(spot) or burn.day == today.day }
-
-  claim if has_crept_into_a_home(today, since) {
-    has_crept_into_a_home(yesterday, since) or threatens_a_home(yesterday)
-  }
-}
-
-// This is written from the rule, and shares nothing with `alarms`. Columns T to X of rows 5 to 14
-// are within 3 patches of the village.
-spec fn has_earned(fire: Fire, alarm: Alarm) -> Bool {
-  match alarm {
-    :at_our_doors => threatens_a_home(fire)
-    :near_village => any spot, _ in fire.burns { spot.column >= 19 and spot.row >= 4 }
-    :crowning => any _, burn in fire.burns { burn.flame != :surface }
-    :gale => any day, wind in fire.weather.winds { day <= fire.day and wind.strength == :gale }
-  }
-}
-
-// The alarms that a fire has earned. It keeps each for good, but for the one about our doors, which
-// it has only on the days that it's there.
-fn alarms(fire: Fire) -> List<Alarm> {
-  claim every alarm: Alarm { result.has(alarm) == has_earned(fire, alarm) }
-  claim if threatens_a_home(fire) { result.first() == :at_our_doors }
-
-  Alarm.all.filter(alarm => match alarm {
-    :at_our_doors => fire.day > 0 and plan.fits_doors(fire)
-    :near_village => fire.burns.any((spot, _) => grid.distance_to_village(spot) <= 3)
-    :crowning => fire.crowned_count() > 0
-    :gale => fire.weather.winds.first_items(fire.day + 1).any(wind => wind.strength == :gale)
-  })
-}
-
-fn Game.record(edit self, take fire: Fire) -> Event {
+// Returns the fire's position in the log.
+fn Game.record(edit self, take fire: Fire) -> Size {
   proved require @phase is :spring | :summer
   proved require fire.year == @forest.year and fire.land == @forest.land
 
@@ -517,12 +426,12 @@ fn Game.record(edit self, take fire: Fire) -> Event {
   @goodwill = goodwill.after_fire(@goodwill, fire)
   @forest.record(fire)
   if @forest.land.homes() == 0 { @phase = :over(:village_lost) }
-  :fire_out(@forest.fires.size - 1)
+  @forest.fires.size - 1
 }
 
 // Plays on until the given year's spring or the end, making the same choice for every fire.
 pub fn Game.play_until(edit self, year: Int, choice: Choice) {
   while @forest.year < year and @phase is not :over(_) {
-    _ = if @phase is :deciding(_) { @respond(choice) } else { @advance() }
+    if @phase is :deciding(_) { _ = @respond(choice) } else { _ = @advance() }
   }
 }

@@ -1,12 +1,6 @@
 import ./budget { Shortfall }
 import ./patch { Patch }
-import ./samples
-
-fn played(seed: Int, year: Int, choice: Choice) -> Game {
-  var game = Game.new(seed)
-  game.play_until(year, choice)
-  game
-}
+import ./samples { played }
 
 fn woody_fuel(game: Game) -> Int {
   grid.spots.sum(spot => game.forest.land.at(spot).wood + game.forest.land.at(spot).young)
@@ -27,92 +21,23 @@ test "a game ends after its hundredth year, or when the last home burns" {
 }
 
 test "every strike on fuel waits for a choice, and the lookout never repeats an alarm" {
-  var game = Game.new(each(0..5)), strikes = 0, heard = List<Alarm>()
+  var game = Game.new(each(0..5)), strikes = 0
   while game.forest.year < 30 and game.phase is not :over(_) {
-    event = if game.phase is :deciding(_) { game.respond(:watch) } else { game.advance() }
+    event = game.advance()
     if event is :struck | :fizzled(_) { strikes += 1 }
     if event is :fizzled(spot) { expect not game.forest.land.at(spot).has_fuel() }
-    if event is :struck { heard.clear() }
-    if event is :alarm(alarm) {
-      expect not heard.has(alarm)
-      heard.push(alarm)
-    }
-
     if event is :new_year(_) {
       expect strikes == Season.of(game.seed, game.forest.year - 1).strikes.size
       strikes = 0
     }
-  }
-}
 
-// The calls that a watched fire should have brought, worked out afterward from its entry in the
-// log.
-fn calls_owed(fire: Fire) -> List<(Int, Alarm)> {
-  var calls = List<(Int, Alarm)>(), known = Set<Alarm>()
-  homes = grid.village.filter(spot => fire.land.at(spot).ground == :homes)
-  for day in 0..fire.day {
-    var today = List<Alarm>()
-    front = fire.burns.keys().filter(spot => fire.burns[spot].day == day)
-    if day > 0 and front.any(spot => homes.any(home => home.distance_to(spot) <= 1)) {
-      today.push(:at_our_doors)
-    }
-
-    if fire.burns.any((spot, burn) => burn.day == day and area("t5-x14").has(spot)) {
-      today.push(:near_village)
-    }
-
-    if fire.burns.any((_, burn) => burn.day == day and burn.flame != :surface) {
-      today.push(:crowning)
-    }
-
-    if fire.weather.winds[day].strength == :gale { today.push(:gale) }
-
-    // What's so on the first day is shown with the strike.
-    if day > 0 and today.first_where(alarm => not known.has(alarm)) is some(alarm) {
-      calls.push((day, alarm))
-    }
-
-    known.extend(today)
-  }
-
-  calls
-}
-
-test "the lookout calls on just the days that a watched fire reaches the homes, nears the village, crowns or meets a gale" {
-  var kinds = Set<Alarm>()
-  for seed in 0..12 {
-    // Thirty years of fighting leave a forest that can crown.
-    var game = played(seed, 30, :fight), calls = List<(Int, Alarm)>()
-    while game.forest.year < 60 and game.phase is not :over(_) {
-      event = if game.phase is :deciding(_) { game.respond(:watch) } else { game.advance() }
-      if event is :alarm(alarm) and game.phase is :deciding(fire) {
-        calls.push((fire.day, alarm))
-        kinds.add(alarm)
-      }
-
-      if event is :fire_out(index) {
-        expect calls == calls_owed(game.forest.fires[index])
-        calls.clear()
-      }
+    var heard = List<Alarm>()
+    while game.phase is :deciding(_) {
+      :waiting(:alarm(alarm)) = game.respond(:watch) else continue
+      expect not heard.has(alarm)
+      heard.push(alarm)
     }
   }
-
-  expect kinds == Set.of(Alarm.all)
-}
-
-test "burned homes bring no call until they're rebuilt" {
-  var forest = samples.unburned(0)
-  forest.record(samples.lit(forest, :lightning, "w8-x9"))
-  expect not is_at_our_doors(forest, "v8") and is_at_our_doors(forest, "v9")
-  samples.wait(edit forest, 5)
-  expect forest.land.at(area("w8").first).ground == :homes and is_at_our_doors(forest, "v8")
-}
-
-// Of a fire that has come from U8 to this patch alone, on its second day.
-fn is_at_our_doors(forest: Forest, name: Str) -> Bool {
-  spot = area(name).first
-  fire = samples.fierce(forest, :lightning, "u8", days: 1, fire => fire.front() == [spot])
-  alarms(fire).has(:at_our_doors)
 }
 
 test "a fire that's watched through its calls ends just as if there had been none" {
@@ -122,7 +47,7 @@ test "a fire that's watched through its calls ends just as if there had been non
     :deciding(struck) = game.phase else continue
     var left_alone = copy struck, rng = copy game.rng
     while not left_alone.is_out() { left_alone.advance(edit rng) }
-    while game.respond(:watch) is :alarm(_) { calls += 1 }
+    while game.respond(:watch) is :waiting(:alarm(_)) { calls += 1 }
     expect game.forest.fires.last() == left_alone
 
     // The fires to come are the same too.

@@ -29,21 +29,21 @@ fn Sighting.of(fire: Fire, day: Size) -> Sighting {
   claim result.is_at_our_doors == is_at_our_doors(fire, day)
   claim every rule: Rule { rule.fits(result) == is_fit(rule, fire, day) }
 
-  front = fire.burns.keys().filter(spot => fire.burns[spot].day == day)
+  front = fire.burns.filter_map((spot, burn) => if burn.day == day { some(spot) } else { none })
   Sighting {
     front,
     dryness: fire.weather.dryness,
     wind: fire.weather.winds[day].strength,
     is_in_crowns: front.any(spot => fire.is_crowned(spot)),
-    is_at_our_doors: front.any(spot => is_at_a_door(fire, spot, day)),
+    is_at_our_doors: fits_doors(fire, day),
   }
 }
 
-// Whether a rule's `doors` would fit today.
-pub fn fits_doors(fire: Fire) -> Bool {
-  claim result == is_at_our_doors(fire, fire.day)
+// Whether the fire is at our doors on this day, for a rule's `doors` and for the lookout.
+pub fn fits_doors(fire: Fire, day: Size) -> Bool {
+  claim result == is_at_our_doors(fire, day)
 
-  fire.burns.any((spot, burn) => burn.day == fire.day and is_at_a_door(fire, spot, fire.day))
+  fire.burns.any((spot, burn) => burn.day == day and is_at_a_door(fire, spot, day))
 }
 
 fn is_at_a_door(fire: Fire, spot: Spot, day: Size) -> Bool {
@@ -79,7 +79,7 @@ pub data Ruling { action: Action, number: Int }
 // A rule's number is its position here, counting from 1.
 pub type Plan { pub readonly rules: List<Rule> = [] }
 
-pub fn Plan.new() -> Plan { Plan {} }
+pub const no_plan = Plan {}
 
 // Adds the rule unless it's there already, and returns its number.
 pub fn Plan.add(edit self, rule: Rule) -> Int {

@@ -3,9 +3,10 @@ import unicode/wrapping
 import ./budget { Shortfall }
 import ./fire { Fire }
 import ./forest { Forest }
-import ./game { Alarm, Game }
+import ./game { Game }
 import ./goodwill
 import ./grid { Spot }
+import ./lookout { Alarm, Reason }
 import ./orders { Orders }
 import ./patch { Cover }
 import ./plan { Plan }
@@ -128,15 +129,25 @@ pub fn conditions(fire: Fire) -> List<Text> {
   )
 }
 
-pub fn strike(fire: Fire) -> Text {
-  "Lightning strikes {fire.origin.first.name()}, in {fire.land.at(fire.origin.first).cover().title}."
-}
-
 pub fn fizzle(spot: Spot) -> Text {
   "Lightning strikes {spot.name()}, and finds nothing to burn."
 }
 
-pub fn alarm(reason: Alarm, fire: Fire) -> Text {
+// Says why a fire is put to the warden.
+pub fn headline(reason: Reason, fire: Fire) -> Text {
+  match reason {
+    :struck => strike(fire)
+    :alarm(raised) => alarm(raised, fire)
+    :rule_applies(number) => call("rule {number} of your plan applies", fire)
+    :burned_a_day => call("no rule of your plan applies", fire)
+  }
+}
+
+fn strike(fire: Fire) -> Text {
+  "Lightning strikes {fire.origin.first.name()}, in {fire.land.at(fire.origin.first).cover().title}."
+}
+
+fn alarm(reason: Alarm, fire: Fire) -> Text {
   news = match reason {
     :at_our_doors => "the fire is at our doors"
     :near_village => "the fire is closing on the village"
@@ -146,12 +157,6 @@ pub fn alarm(reason: Alarm, fire: Fire) -> Text {
 
   call(news, fire)
 }
-
-pub fn rule_applies(number: Int, fire: Fire) -> Text {
-  call("rule {number} of your plan applies", fire)
-}
-
-pub fn no_rule_applies(fire: Fire) -> Text { call("no rule of your plan applies", fire) }
 
 fn call(news: Str, fire: Fire) -> Text { "The lookout calls on day {fire.day + 1}: {news}!" }
 

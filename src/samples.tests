@@ -5,7 +5,7 @@ import ./fire { Fire, Kind }
 import ./forest { Forest }
 import ./game { Choice, Game }
 import ./grid { Area }
-import ./plan { Plan }
+import ./plan { Plan, no_plan }
 import ./weather { Dryness, Strength, Weather, Wind }
 import ./work { Job }
 
@@ -28,6 +28,13 @@ pub fn tenure(seed: Int) -> Forest {
   }
 
   game.forest
+}
+
+// The game in this year's spring, or at its end, under a warden who always makes the same choice.
+pub fn played(seed: Int, year: Int, choice: Choice) -> Game {
+  var game = Game.new(seed)
+  game.play_until(year, choice)
+  game
 }
 
 pub fn area(name: Str) -> Area { Area.parse(name) else panic("that's no area") }
@@ -89,7 +96,7 @@ pub fn fought(take fire: Fire) -> Fire {
 
 // The plan that these rules make, each as it would be typed after `plan`.
 pub fn plan_of(rules: [Text]) -> Plan {
-  var result = Plan.new()
+  var result = no_plan
   for words in rules {
     :add_rule(rule) = (command.parse("plan {words}") catch _ { :nothing }) else panic("no rule")
     _ = result.add(rule)

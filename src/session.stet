@@ -3,11 +3,12 @@ import ./budget { Crews, Shortfall }
 import ./command { Command, Mistake }
 import ./ending
 import ./fire { Fire }
-import ./game { Choice, Event, Game, is_same_but_for_crews, threatens_a_home }
+import ./game { Choice, Event, Game, is_same_but_for_crews, owes_a_warning }
 import ./grid { Spot }
+import ./lookout { Reason }
 import ./maps
 import ./orders { Orders, Outcome, is_no_sooner }
-import ./plan { Plan, Ruling, decision, is_at_our_doors, says }
+import ./plan { Plan, Ruling, decision, is_at_our_doors, no_plan, says }
 import ./report
 import ./story
 import ./views
@@ -19,7 +20,7 @@ pub type Session {
   pub readonly game: Game,
   pub readonly has_quit: Bool = false,
   orders: Orders = Orders.new(),
-  plan: Plan = Plan.new(),
+  plan: Plan = no_plan,
   resume_year: Int = 1,      // the springs before this one pass without a prompt
   standing: Choice? = none,  // the answer to each fire until then
 }
@@ -72,9 +73,9 @@ fn Session.prompt(self) -> Text {
 
 fn Session.obey(edit self, command: Command) -> List<Text> {
   // A fire gets only an answer that the player has typed: now, as a rule or for this run of years.
-  claim before Game.respond(game, choice, _, is_for_one_day) {
+  claim before Game.respond(game, choice, responder) {
     (command == :respond(choice) and Game.respond never called)
-      or (is_for_one_day and match command {
+      or (responder is :proxy and match command {
         :next(_, standing) => is_provided_for(game, choice, old @plan, standing)
         :respond(_) => is_provided_for(game, choice, old @plan, old @standing)
         else => false
@@ -83,8 +84,11 @@ fn Session.obey(edit self, command: Command) -> List<Text> {
 
   // Any answer but the line's own is to a fire that has struck since the line was typed. So nothing
   // answers for the warden about a fire that was waiting at the prompt.
-  claim before Game.respond(_, choice, rules, _) {
-    (command == :respond(choice) and Game.respond never called and rules == old @plan)
+  claim before Game.respond(_, choice, responder) {
+    (command == :respond(choice)
+        and Game.respond never called
+        and responder is :warden(rules)
+        and rules == old @plan)
       or last Game.advance returned :struck
   }
 
@@ -166,7 +170,11 @@ fn Session.obey(edit self, command: Command) -> List<Text> {
     }
     :respond(choice) => {
       if @game.phase is not :deciding(_) { fail Mistake { advice: "Nothing is burning." } }
-      lines = @tell(@game.respond(choice, @plan))
+      lines = match @game.respond(choice, :warden(@plan)) {
+        :waiting(reason) => @ask_about_fire(reason)
+        :out(index) => @tell_of_fire(index)
+      }
+
       lines + @carry_on()
     }
     :quit => {
@@ -184,11 +192,6 @@ spec fn is_provided_for(game: Game, choice: Choice, rules: Plan, standing: Choic
     some(:watch) => choice == :watch
     none => standing == choice
   }
-}
-
-// A fire is waiting at our doors, and the warden has yet to answer a call about that.
-spec fn owes_a_warning(game: Game) -> Bool {
-  game.phase is :deciding(fire) and threatens_a_home(fire) and not game.is_warned
 }
 
 fn Session.insist_on_spring(self) {
@@ -218,8 +221,8 @@ fn Session.stop_skipping(edit self) {
 
 // Goes on until the game needs the player.
 fn Session.carry_on(edit self) -> List<Text> {
-  claim before Game.respond(game, choice, _, is_for_one_day) {
-    is_for_one_day and is_provided_for(game, choice, old @plan, old @standing)
+  claim before Game.respond(game, choice, responder) {
+    responder is :proxy and is_provided_for(game, choice, old @plan, old @standing)
   }
 
   // It answers only fires that strike as it goes, and never one that's waiting for the warden.
@@ -263,38 +266,36 @@ fn Session.follow_plan(edit self) -> List<Text> {
   // A fire that it puts to the warden at our doors comes with that call.
   claim if owes_a_warning(@game) { report.alarm(:at_our_doors) called }
 
-  var lines = List<Text>(), news = Event.struck
-  while @game.phase is :deciding(fire) {
-    invariant if owes_a_warning(@game) { news == :alarm(:at_our_doors) }
+  var lines = List<Text>(), reason = Reason.struck
+  loop {
+    invariant if owes_a_warning(@game) { reason == :alarm(:at_our_doors) }
 
+    :deciding(fire) = @game.phase else panic("no fire is burning")
     choice: Choice = match @plan.ruling(fire) {
       some(Ruling { action: :ask, number }) =>
-        return @tell(if news is :burned_a_day { :rule_applies(number) } else { news })
+        return @ask_about_fire(if reason is :burned_a_day { :rule_applies(number) } else { reason })
       some(Ruling { action: :fight, number }) => {
         lines.push("Rule {number} sends the crews.")
         :fight
       }
       some(Ruling { action: :watch, .. }) => :watch
-      none => @standing else return @tell(news)
+      none => @standing else return @ask_about_fire(reason)
     }
 
-    news = @game.respond(choice, is_for_one_day: true)
+    match @game.respond(choice, :proxy) {
+      :waiting(next) => reason = next
+      :out(index) => return lines + @tell_of_fire(index, is_by_proxy: true)
+    }
   }
-
-  lines + @tell_of_fire(@game.forest.fires.size - 1, is_by_proxy: true)
 }
 
 fn Session.tell(edit self, event: Event) -> List<Text> {
   claim event is :new_year(_) or identical(@game, old @game)
   claim @game.phase is not :deciding(_) or identical(@game, old @game)
-  claim if event == :alarm(:at_our_doors) { report.alarm(:at_our_doors) called }
 
   match event {
     :fizzled(spot) => [report.fizzle(spot)]
-    :struck => @ask_about_fire(fire => report.strike(fire))
-    :alarm(reason) => @ask_about_fire(fire => report.alarm(reason, fire))
-    :rule_applies(number) => @ask_about_fire(fire => report.rule_applies(number, fire))
-    :burned_a_day => @ask_about_fire(fire => report.no_rule_applies(fire))
+    :struck => @ask_about_fire(:struck)
     :thinned(area, count) => ["Thinned {report.patches(count)} at {area.name()}."]
     :fire_out(index) => @tell_of_fire(index)
     :new_year(crews_before) => @begin_year(crews_before)
@@ -343,9 +344,11 @@ fn Session.tell_of_spring(self, take briefing: List<Text>) -> List<Text> {
   if @game.forest.year < @resume_year { heading } else { heading + briefing }
 }
 
-fn Session.ask_about_fire(self, news: fn(Fire) -> Text) -> List<Text> {
+fn Session.ask_about_fire(self, reason: Reason) -> List<Text> {
+  claim if reason == :alarm(:at_our_doors) { report.alarm(:at_our_doors) called }
+
   :deciding(fire) = @game.phase else panic("no fire is burning")
-  headline: List<Text> = ["", news(fire)]
+  headline: List<Text> = ["", report.headline(reason, fire)]
   headline + @live_map(fire) + report.conditions(fire)
 }
 
