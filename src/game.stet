@@ -26,13 +26,17 @@ pub type Phase =
   | deciding(Fire)  // waiting for the warden to fight or watch
   | over(Ending)
 
+// What the passing of time brings.
 pub type Event =
   | fizzled(Spot)  // lightning found nothing to burn
   | struck
-  | thinned(area: Area, count: Size)
-  | fire_out(index: Size)          // its position in the forest's log
   | new_year(crews_before: Crews)  // the new grant may not pay for them all
   | ended
+
+// What a job did.
+pub type Work =
+  | thinned(area: Area, count: Size)
+  | burned(index: Size)  // the fire's position in the forest's log
 
 // How a fire stands after an answer.
 pub type FireStatus =
@@ -94,7 +98,7 @@ pub spec fn is_same_but_for_crews(now: Game, was: Game) -> Bool {
     and now.budget.spent == was.budget.spent
 }
 
-pub fn Game.do_job(edit self, job: Job) -> Event {
+pub fn Game.do_job(edit self, job: Job) -> Work {
   require @phase is :spring
 
   // A job is paid for in full, or else nothing happens at all.
@@ -159,7 +163,7 @@ pub fn Game.do_job(edit self, job: Job) -> Event {
       @forest.thin(spots)
       :thinned(job.area, spots.size)
     }
-    :burn => :fire_out(@record(planned_burn(@forest, job.area, @season.climate, edit @rng)))
+    :burn => :burned(@record(planned_burn(@forest, job.area, @season.climate, edit @rng)))
   }
 }
 

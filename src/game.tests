@@ -100,7 +100,7 @@ test "the old tree's patch is thinned like any other, for the same price" {
 
 test "a planned burn around the village lights no home" (seed: Int) {
   var game = Game.new(seed)
-  expect game.do_job(Job { task: :burn, area: area("v7-x12") }) == :fire_out(0)
+  expect game.do_job(Job { task: :burn, area: area("v7-x12") }) == :burned(0)
   expect game.forest.fires[0].burns.all(
     (spot, burn) => burn.cause != :lit or not grid.village.has(spot)
   )

@@ -1,7 +1,7 @@
 // Standing orders: jobs that come around again every so many years.
 import ./budget { Shortfall }
 import ./forest { is_after_a_bad_burn, is_harmless }
-import ./game { Event, Game }
+import ./game { Game, Work }
 import ./weather { Years }
 import ./work { Job, NothingToDo }
 
@@ -9,7 +9,7 @@ import ./work { Job, NothingToDo }
 pub data Order { job: Job, interval: Years, due: Int }
 
 pub type Outcome =
-  | done(Event)
+  | done(Work)
   | not_needed(Job)
   | rescheduled(number: Int)
   | waits_for_money(Job, Shortfall)
@@ -103,7 +103,6 @@ pub fn Orders.carry_out(edit self, edit game: Game) -> List<Outcome> {
     or (self == old self and identical(game, old game))
   claim game.budget.spent > (old game).budget.spent
     or (identical(game, old game) and not result.any(outcome => outcome is :done(_)))
-  claim every outcome in result { outcome is not :done(:new_year(_)) }
   claim game.phase is not :deciding(_) or identical(game, old game)
 
   var outcomes = List<Outcome>(), has_lost = game.forest.has_lost_to_a_burn()
@@ -146,12 +145,12 @@ spec fn is_put_off(now: [Order], was: [Order], year: Int) -> Bool {
 spec fn Outcome.has_gone_ahead(self) -> Bool { self is :done(_) | :not_needed(_) }
 
 fn Outcome.is_loss(self, game: Game) -> Bool {
-  self is :done(:fire_out(index)) and game.forest.is_loss(index)
+  self is :done(:burned(index)) and game.forest.is_loss(index)
 }
 
 fn Order.attempt(edit self, edit game: Game) -> Outcome {
   // It reports the one fire that it may light, and leaves the earlier ones as they were.
-  claim if result is :done(:fire_out(index)) {
+  claim if result is :done(:burned(index)) {
     (old @job).task == :burn
       and index == (old game).forest.fires.size
       and game.forest.fires.size == index + 1
@@ -169,10 +168,8 @@ fn Order.attempt(edit self, edit game: Game) -> Outcome {
   claim @due == if result.has_gone_ahead() { game.forest.year + @interval } else { old @due }
 
   // It changes the game only by work that it pays for.
-  claim if result is :done(event) {
-    (event is :thinned(_, _) | :fire_out(_))
-      and game.budget.spent > (old game).budget.spent
-      and game.phase is not :deciding(_)
+  claim if result is :done(_) {
+    game.budget.spent > (old game).budget.spent and game.phase is not :deciding(_)
   } else {
     identical(game, old game)
   }

@@ -60,7 +60,7 @@ test "a drought holds up a standing burn, but not thinning or a burn that's orde
   expect orders.give(job(:burn, "m8"), 5, edit game) is :waits_for_rain(_)
   expect game.budget.spent == 0
   expect orders.give(job(:thin, "q14"), 5, edit game) is :done(_)
-  expect game.do_job(job(:burn, "m8")) is :fire_out(_)
+  expect game.do_job(job(:burn, "m8")) is :burned(_)
 }
 
 test "after a loss, and only then, each burn that's due waits at no cost, whatever it would cost" {
@@ -91,7 +91,7 @@ test "after a loss, and only then, each burn that's due waits at no cost, whatev
       is_held = has_lost and each.task == :burn
       expect (outcomes[at] == :waits_after_loss(each)) == is_held
       if is_held { expect orders.list[at].due == 50 }
-      :done(:fire_out(index)) = outcomes[at] else continue
+      :done(:burned(index)) = outcomes[at] else continue
       if game.forest.fires[index].homes_lost() > 0 {
         has_lost = true
         homes += 1

@@ -16,7 +16,7 @@ pub fn tenure(seed: Int) -> Forest {
   while game.phase is not :over(_) {
     year = game.forest.year
     if game.phase is :spring and year % 15 == 0 {
-      _ = game.do_job(Job { task: :burn, area: area("o4-q7") }) catch _ { :ended }
+      _ = game.do_job(Job { task: :burn, area: area("o4-q7") }) catch _ {}
     }
 
     if game.phase is :deciding(fire) {

@@ -3,7 +3,7 @@ import ./budget { Crews, Shortfall }
 import ./command { Command, Mistake }
 import ./ending
 import ./fire { Fire }
-import ./game { Choice, Event, Game, is_same_but_for_crews, owes_a_warning }
+import ./game { Choice, Game, Work, is_same_but_for_crews, owes_a_warning }
 import ./grid { Spot }
 import ./lookout { Reason }
 import ./maps
@@ -134,7 +134,7 @@ fn Session.obey(edit self, command: Command) -> List<Text> {
     }
     :work(job) => {
       @insist_on_spring()
-      @tell(@game.do_job(job))
+      @tell_of_work(@game.do_job(job))
     }
     :order(job, interval) => {
       @insist_on_spring()
@@ -236,13 +236,18 @@ fn Session.carry_on(edit self) -> List<Text> {
   loop {
     invariant @standing is none or @standing == old @standing
 
-    event = match @game.phase {
+    match @game.phase {
       :over(_) | :deciding(_) => return lines
       :spring if @game.forest.year >= @resume_year => return lines
-      :spring | :summer => @game.advance()
+      :spring | :summer => {}
     }
 
-    lines += if event is :struck { @follow_plan() } else { @tell(event) }
+    lines += match @game.advance() {
+      :fizzled(spot) => [report.fizzle(spot)]
+      :struck => @follow_plan()
+      :new_year(crews_before) => @begin_year(crews_before)
+      :ended => []
+    }
   }
 }
 
@@ -289,20 +294,6 @@ fn Session.follow_plan(edit self) -> List<Text> {
   }
 }
 
-fn Session.tell(edit self, event: Event) -> List<Text> {
-  claim event is :new_year(_) or identical(@game, old @game)
-  claim @game.phase is not :deciding(_) or identical(@game, old @game)
-
-  match event {
-    :fizzled(spot) => [report.fizzle(spot)]
-    :struck => @ask_about_fire(:struck)
-    :thinned(area, count) => ["Thinned {report.patches(count)} at {area.name()}."]
-    :fire_out(index) => @tell_of_fire(index)
-    :new_year(crews_before) => @begin_year(crews_before)
-    :ended => []
-  }
-}
-
 fn Session.begin_year(edit self, crews_before: Crews) -> List<Text> {
   claim @game.phase is not :deciding(_) or identical(@game, old @game)
 
@@ -327,15 +318,24 @@ fn Session.carry_out_orders(edit self) -> List<Text> {
 }
 
 fn Session.tell_of_order(edit self, outcome: Outcome) -> List<Text> {
-  claim outcome is :done(:new_year(_)) or identical(@game, old @game)
+  claim identical(@game, old @game)
 
   match outcome {
-    :done(event) => @tell(event)
+    :done(work) => @tell_of_work(work)
     :not_needed(job) => ["There's no need to {job.name()} this time."]
     :rescheduled(number) => [report.order(@orders, number, @game)]
     :waits_for_money(job, short) => [report.order_shortfall(job, short)]
     :waits_for_rain(job) => ["The order to {job.name()} waits for the drought to end."]
     :waits_after_loss(job) => ["The order to {job.name()} waits, after that loss."]
+  }
+}
+
+fn Session.tell_of_work(edit self, work: Work) -> List<Text> {
+  claim identical(@game, old @game)
+
+  match work {
+    :thinned(area, count) => ["Thinned {report.patches(count)} at {area.name()}."]
+    :burned(index) => @tell_of_fire(index)
   }
 }
 
