@@ -10,6 +10,7 @@ import ./maps
 import ./orders { Orders, Outcome, is_no_sooner }
 import ./plan { Plan, Ruling, decision, is_at_our_doors, no_plan, says }
 import ./report
+import ./run { Run }
 import ./story
 import ./views
 import ./work { NothingToDo }
@@ -21,11 +22,10 @@ pub type Session {
   pub readonly has_quit: Bool = false,
   orders: Orders = Orders.new(),
   plan: Plan = no_plan,
-  resume_year: Int = 1,      // the springs before this one pass without a prompt
-  standing: Choice? = none,  // the answer to each fire until then
+  run: Run? = none,
 }
-  // Only the player's own line can give a standing answer.
-  claim every method except [reply, obey] { @standing is none or @standing == old @standing }
+  // Only the player's own line can begin a run of years, and so give a standing answer.
+  claim every method except [reply, obey] { @run is none or @run == old @run }
 
 pub fn Session.new(seed: Int) -> Session { Session { game: Game.new(seed) } }
 
@@ -77,7 +77,7 @@ fn Session.obey(edit self, command: Command) -> List<Text> {
     (command == :respond(choice) and Game.respond never called)
       or (responder is :proxy and match command {
         :next(_, standing) => is_provided_for(game, choice, old @plan, standing)
-        :respond(_) => is_provided_for(game, choice, old @plan, old @standing)
+        :respond(_) => is_provided_for(game, choice, old @plan, (old @run)?.answer)
         else => false
       })
   }
@@ -104,9 +104,9 @@ fn Session.obey(edit self, command: Command) -> List<Text> {
   }
 
   // An answer to one fire never becomes a standing one.
-  claim @standing is none
-    or @standing == old @standing
-    or (command is :next(_, standing) and @standing == standing)
+  claim @run is none
+    or @run == old @run
+    or (command is :next(_, standing) and @run?.answer == standing)
 
   match command {
     :nothing => []
@@ -160,12 +160,11 @@ fn Session.obey(edit self, command: Command) -> List<Text> {
     }
     :next(years, standing) => {
       @insist_on_spring()
-      @resume_year = @game.forest.year + years
-      @standing = standing
+      @run = Run.new(@game.forest.year, years, standing)
       @carry_on()
     }
     :stop => {
-      @stop_skipping()
+      @run = none
       ["You'll be asked for orders each spring."]
     }
     :respond(choice) => {
@@ -214,15 +213,10 @@ fn Session.set_crews(edit self, count: Crews) -> List<Text> {
   if count < had { @carry_out_orders() } else { [] }
 }
 
-fn Session.stop_skipping(edit self) {
-  @resume_year = @game.forest.year
-  @standing = none
-}
-
 // Goes on until the game needs the player.
 fn Session.carry_on(edit self) -> List<Text> {
   claim before Game.respond(game, choice, responder) {
-    responder is :proxy and is_provided_for(game, choice, old @plan, old @standing)
+    responder is :proxy and is_provided_for(game, choice, old @plan, (old @run)?.answer)
   }
 
   // It answers only fires that strike as it goes, and never one that's waiting for the warden.
@@ -234,11 +228,11 @@ fn Session.carry_on(edit self) -> List<Text> {
 
   var lines = List<Text>()
   loop {
-    invariant @standing is none or @standing == old @standing
+    invariant @run is none or @run == old @run
 
     match @game.phase {
       :over(_) | :deciding(_) => return lines
-      :spring if @game.forest.year >= @resume_year => return lines
+      :spring if @run is none => return lines
       :spring | :summer => {}
     }
 
@@ -258,7 +252,7 @@ fn Session.follow_plan(edit self) -> List<Text> {
   // Without a standing answer to do so, it never watches a fire that's at our doors, and sends
   // crews only on a day when a fight rule fits.
   claim before Game.respond(game, choice) {
-    old @standing == choice
+    (old @run)?.answer == choice
       or (game.phase is :deciding(fire) and match choice {
         :watch => not is_at_our_doors(fire, fire.day)
         :fight => says(old @plan, :fight, fire)
@@ -284,7 +278,7 @@ fn Session.follow_plan(edit self) -> List<Text> {
         :fight
       }
       some(Ruling { action: :watch, .. }) => :watch
-      none => @standing else return @ask_about_fire(reason)
+      none => @run?.answer else return @ask_about_fire(reason)
     }
 
     match @game.respond(choice, :proxy) {
@@ -297,7 +291,7 @@ fn Session.follow_plan(edit self) -> List<Text> {
 fn Session.begin_year(edit self, crews_before: Crews) -> List<Text> {
   claim @game.phase is not :deciding(_) or identical(@game, old @game)
 
-  if @game.forest.year >= @resume_year { @stop_skipping() }
+  if @run is some(run) and not run.covers(@game.forest.year) { @run = none }
 
   // The briefing is from before the work, but only the work shows whether the run ends here.
   briefing = report.briefing(@game)
@@ -341,7 +335,7 @@ fn Session.tell_of_work(edit self, work: Work) -> List<Text> {
 
 fn Session.tell_of_spring(self, take briefing: List<Text>) -> List<Text> {
   heading: List<Text> = ["", report.year_heading(@game)]
-  if @game.forest.year < @resume_year { heading } else { heading + briefing }
+  if @run is none { heading + briefing } else { heading }
 }
 
 fn Session.ask_about_fire(self, reason: Reason) -> List<Text> {
@@ -363,17 +357,15 @@ fn Session.tell_of_fire(edit self, index: Size, is_by_proxy: Bool = false) -> Li
   // The warden would want to think again after a loss.
   is_loss = forest.is_loss(index)
   if is_loss {
-    next_prompt_year = if @game.phase is :spring { forest.year } else { forest.year + 1 }
-    was_skipping = @standing is not none or @resume_year > next_prompt_year
-    if was_skipping and @game.phase is not :over(_) {
+    if @run is some(run) and run.would_be_missed(@game) {
       summary.push("After that, you take things a year at a time again.")
     }
 
-    @stop_skipping()
+    @run = none
   }
 
   is_worth_a_map = if fire.kind == :planned {
-    report.has_escaped(fire) and @standing is none
+    report.has_escaped(fire) and @run?.answer is none
   } else {
     fire.burns.size >= 10 and (not is_by_proxy or is_loss)
   }

@@ -268,7 +268,7 @@ test "a loss ends a run of years, and the standing answer with it" {
   var session = Session.new(6)
   text = session.say("next 100 watch")
   expect text.count("BURNED.") == 1 and text.contains("you take things a year at a time again.")
-  expect session.game.phase is not :over(_) and session.standing is none
+  expect session.game.phase is not :over(_) and session.run is none
 }
 
 test "homes that a standing burn takes end a run of years too" {
