@@ -86,7 +86,7 @@ pub fn history_map(forest: Forest) -> List<Text> {
 }
 
 // A fire, over the forest as it stood that day. `old_tree` is none if it was dead by then.
-pub fn fire_map(fire: Fire, old_tree: Spot?) -> List<Text> {
+fn fire_map(fire: Fire, old_tree: Spot?) -> List<Text> {
   key: List<Text> = [
     "[ ] where it began",
     "* burning on the ground",
@@ -108,4 +108,19 @@ pub fn fire_map(fire: Fire, old_tree: Spot?) -> List<Text> {
     if not fire.burns.has(spot) { return patch.cover().symbol }
     if patch.ground == :homes { Cover.ruins.symbol } else { '.' }
   })
+}
+
+// The map of the fire at this position in the log.
+pub fn past_fire_map(forest: Forest, index: Size) -> List<Text> {
+  fire_map(forest.fires[index], old_tree_before(forest, index))
+}
+
+// The map of a fire that's still burning.
+pub fn live_fire_map(forest: Forest, fire: Fire) -> List<Text> {
+  fire_map(fire, old_tree_before(forest, forest.fires.size))
+}
+
+// Where the old tree stood, if it was alive when this fire began.
+fn old_tree_before(forest: Forest, fire_index: Size) -> Spot? {
+  if forest.fatal_fire is some(fatal) and fatal < fire_index { none } else { forest.old_tree }
 }

@@ -7,11 +7,11 @@ import ./game { Game }
 import ./goodwill
 import ./grid { Spot }
 import ./lookout { Alarm, Reason }
-import ./orders { Orders }
+import ./orders { Orders, Outcome }
 import ./patch { Cover }
 import ./plan { Plan }
 import ./weather { Wind }
-import ./work { Job, Task }
+import ./work { Task }
 
 const first_calendar_year = 1911
 
@@ -32,12 +32,19 @@ pub fn welcome(seed: Int) -> List<Text> {
   title + paragraph(story) + [""] + paragraph(advice) + [""]
 }
 
-pub fn year_heading(game: Game) -> Text {
+pub fn year_heading(game: Game) -> List<Text> {
   year = game.forest.year
-  "== {calendar(year)}, year {year} of {weather.century}: {game.season.climate.title} ".pad_end(
-    78,
-    '=',
-  )
+  title = "== {calendar(year)}, year {year} of {weather.century}: {game.season.climate.title} "
+  ["", title.pad_end(78, '=')]
+}
+
+pub fn prompt(game: Game) -> Text {
+  (left, paid) = (money(game.budget.left()), crews(game.budget.crews))
+  match game.phase {
+    :spring | :summer => "> {left} to spend, and {paid} paid. Thin, burn, crews or next?"
+    :deciding(_) => "> You have {paid}. Fight or watch?"
+    :over(_) => "> Your time is over. Look around, or quit."
+  }
 }
 
 pub fn money(thousands: Int) -> Text { "${thousands}k" }
@@ -50,10 +57,6 @@ pub fn layoff(before: Int, kept: Int) -> Text {
 
 pub fn shortfall(short: Shortfall) -> Text {
   "That costs {money(short.cost)}, and you have {money(short.left)} left this year."
-}
-
-pub fn order_shortfall(job: Job, short: Shortfall) -> Text {
-  "The order to {job.name()} waits: it costs {money(short.cost)}, and you have {money(short.left)}."
 }
 
 pub table nothing_to_do(task: Task) -> Str {
@@ -73,7 +76,22 @@ pub fn briefing(game: Game) -> List<Text> {
   ]
 }
 
-pub fn order(orders: Orders, number: Int, game: Game) -> Text {
+// What became of a job or a standing order.
+pub fn outcome(what: Outcome, orders: Orders, game: Game) -> List<Text> {
+  match what {
+    :done(:thinned(area, count)) => ["Thinned {patches(count)} at {area.name()}."]
+    :done(:burned(index)) => paragraph(fire_summary(game.forest, index))
+    :not_needed(job) => ["There's no need to {job.name()} this time."]
+    :rescheduled(number) => [order(orders, number, game)]
+    :waits_for_money(job, Shortfall { cost, left }) => [
+      "The order to {job.name()} waits: it costs {money(cost)}, and you have {money(left)}.",
+    ]
+    :waits_for_rain(job) => ["The order to {job.name()} waits for the drought to end."]
+    :waits_after_loss(job) => ["The order to {job.name()} waits, after that loss."]
+  }
+}
+
+fn order(orders: Orders, number: Int, game: Game) -> Text {
   shown = orders.list[number - 1]
   timing = if shown.due <= game.forest.year { "overdue" } else { "next in {calendar(shown.due)}" }
   cost = money(shown.job.cost(game.forest.land))
@@ -159,6 +177,15 @@ fn alarm(reason: Alarm, fire: Fire) -> Text {
 }
 
 fn call(news: Str, fire: Fire) -> Text { "The lookout calls on day {fire.day + 1}: {news}!" }
+
+// The land only takes a fire's marks once it's out, so a view of a patch may need this note.
+pub fn before_the_fire(game: Game, spot: Spot) -> List<Text> {
+  if game.phase is :deciding(fire) and fire.burns.has(spot) {
+    ["The fire has reached it. This is how it stood before."]
+  } else {
+    []
+  }
+}
 
 // A little fire just over the line is to be expected.
 pub fn has_escaped(fire: Fire) -> Bool {

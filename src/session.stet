@@ -1,10 +1,9 @@
-// The conversation: takes a line from the player, and returns the lines to print.
+// The conversation: acts on a line from the player, and returns the lines to print. What they say
+// of the game is worded in report.stet.
 import ./budget { Crews, Shortfall }
 import ./command { Command, Mistake }
 import ./ending
-import ./fire { Fire }
-import ./game { Choice, Game, Work, is_same_but_for_crews, owes_a_warning }
-import ./grid { Spot }
+import ./game { Choice, Game, is_same_but_for_crews, owes_a_warning }
 import ./lookout { Reason }
 import ./maps
 import ./orders { Orders, Outcome, is_no_sooner }
@@ -30,8 +29,8 @@ pub type Session {
 pub fn Session.new(seed: Int) -> Session { Session { game: Game.new(seed) } }
 
 pub fn Session.opening(self) -> List<Text> {
-  spring = @tell_of_spring(report.briefing(@game))
-  report.welcome(@game.seed) + maps.forest_map(@game.forest) + spring + [@prompt()]
+  spring = report.year_heading(@game) + report.briefing(@game)
+  report.welcome(@game.seed) + maps.forest_map(@game.forest) + spring + [report.prompt(@game)]
 }
 
 pub fn Session.reply(edit self, line: Str) -> List<Text> {
@@ -44,11 +43,12 @@ pub fn Session.reply(edit self, line: Str) -> List<Text> {
     })
   }
 
-  if was_warden and (@has_quit or @game.phase is :over(_)) { lines += @farewell() }
-  if @has_quit { lines } else { lines + [@prompt()] }
+  if was_warden and (@has_quit or @game.phase is :over(_)) { lines += @step_down() }
+  if @has_quit { lines } else { lines + [report.prompt(@game)] }
 }
 
-fn Session.farewell(edit self) -> List<Text> {
+// Leaves any fire that's burning, and gives the reckoning.
+fn Session.step_down(edit self) -> List<Text> {
   var lines = List<Text>()
   if @game.phase is :deciding(_) {
     @game.abandon_fire()
@@ -59,16 +59,6 @@ fn Session.farewell(edit self) -> List<Text> {
   lines += ["", "=".repeat(78)]
   lines += story.tree_record(@game.forest)
   lines + [""] + ending.reckoning(@game)
-}
-
-fn Session.prompt(self) -> Text {
-  left = report.money(@game.budget.left())
-  crews = report.crews(@game.budget.crews)
-  match @game.phase {
-    :spring | :summer => "> {left} to spend, and {crews} paid. Thin, burn, crews or next?"
-    :deciding(_) => "> You have {crews}. Fight or watch?"
-    :over(_) => "> Your time is over. Look around, or quit."
-  }
 }
 
 fn Session.obey(edit self, command: Command) -> List<Text> {
@@ -112,15 +102,15 @@ fn Session.obey(edit self, command: Command) -> List<Text> {
     :nothing => []
     :help => help_text.utf8_lossy().lines().map(line => "{line}")
     :map => if @game.phase is :deciding(fire) {
-      @live_map(fire)
+      maps.live_fire_map(@game.forest, fire)
     } else {
       maps.forest_map(@game.forest)
     }
     :layer_map(layer) => maps.layer_map(@game.forest, layer)
     :history_map => maps.history_map(@game.forest)
-    :look(spot) => @before_the_fire(spot) + views.look(@game.forest, spot)
+    :look(spot) => report.before_the_fire(@game, spot) + views.look(@game.forest, spot)
     :tree => if @game.forest.is_tree_alive() {
-      @before_the_fire(@game.forest.old_tree) + story.tree_record(@game.forest)
+      report.before_the_fire(@game, @game.forest.old_tree) + story.tree_record(@game.forest)
     } else {
       story.tree_record(@game.forest)
     }
@@ -130,15 +120,15 @@ fn Session.obey(edit self, command: Command) -> List<Text> {
         fail Mistake { advice: "There's no fire {number} in the log." }
       }
 
-      @past_map(number - 1) + report.dated_summary(@game.forest, number - 1)
+      maps.past_fire_map(@game.forest, number - 1) + report.dated_summary(@game.forest, number - 1)
     }
     :work(job) => {
       @insist_on_spring()
-      @tell_of_work(@game.do_job(job))
+      @wrap_up_job(:done(@game.do_job(job)))
     }
     :order(job, interval) => {
       @insist_on_spring()
-      @tell_of_order(@orders.give(job, interval, edit @game))
+      @wrap_up_job(@orders.give(job, interval, edit @game))
     }
     :orders => report.order_list(@orders, @game)
     :cancel(number) => {
@@ -171,7 +161,7 @@ fn Session.obey(edit self, command: Command) -> List<Text> {
       if @game.phase is not :deciding(_) { fail Mistake { advice: "Nothing is burning." } }
       lines = match @game.respond(choice, :warden(@plan)) {
         :waiting(reason) => @ask_about_fire(reason)
-        :out(index) => @tell_of_fire(index)
+        :out(index) => @wrap_up_fire(index, was_asked: true)
       }
 
       lines + @carry_on()
@@ -283,11 +273,12 @@ fn Session.follow_plan(edit self) -> List<Text> {
 
     match @game.respond(choice, :proxy) {
       :waiting(next) => reason = next
-      :out(index) => return lines + @tell_of_fire(index, is_by_proxy: true)
+      :out(index) => return lines + @wrap_up_fire(index, was_asked: false)
     }
   }
 }
 
+// Ends a run of years that's complete, and carries out the standing orders.
 fn Session.begin_year(edit self, crews_before: Crews) -> List<Text> {
   claim @game.phase is not :deciding(_) or identical(@game, old @game)
 
@@ -299,7 +290,8 @@ fn Session.begin_year(edit self, crews_before: Crews) -> List<Text> {
   crews = @game.budget.crews
   if crews < crews_before { lines.push(report.layoff(crews_before, crews)) }
   lines += @carry_out_orders()
-  @tell_of_spring(briefing) + lines
+  heading = report.year_heading(@game)
+  if @run is none { heading + briefing + lines } else { heading + lines }
 }
 
 fn Session.carry_out_orders(edit self) -> List<Text> {
@@ -307,35 +299,35 @@ fn Session.carry_out_orders(edit self) -> List<Text> {
   claim @game.phase is not :deciding(_) or identical(@game, old @game)
 
   var lines = List<Text>()
-  for outcome in @orders.carry_out(edit @game) { lines += @tell_of_order(outcome) }
+  for outcome in @orders.carry_out(edit @game) { lines += @wrap_up_job(outcome) }
   lines
 }
 
-fn Session.tell_of_order(edit self, outcome: Outcome) -> List<Text> {
+// Reports what became of a job, and ends any run of years if it caused a loss.
+fn Session.wrap_up_job(edit self, outcome: Outcome) -> List<Text> {
   claim identical(@game, old @game)
 
-  match outcome {
-    :done(work) => @tell_of_work(work)
-    :not_needed(job) => ["There's no need to {job.name()} this time."]
-    :rescheduled(number) => [report.order(@orders, number, @game)]
-    :waits_for_money(job, short) => [report.order_shortfall(job, short)]
-    :waits_for_rain(job) => ["The order to {job.name()} waits for the drought to end."]
-    :waits_after_loss(job) => ["The order to {job.name()} waits, after that loss."]
-  }
+  summary = report.outcome(outcome, @orders, @game)
+  :done(:burned(index)) = outcome else return summary
+  lines = summary + @end_run_on_loss(index)
+  is_worth_a_map = report.has_escaped(@game.forest.fires[index]) and @run?.answer is none
+  if is_worth_a_map { maps.past_fire_map(@game.forest, index) + lines } else { lines }
 }
 
-fn Session.tell_of_work(edit self, work: Work) -> List<Text> {
-  claim identical(@game, old @game)
-
-  match work {
-    :thinned(area, count) => ["Thinned {report.patches(count)} at {area.name()}."]
-    :burned(index) => @tell_of_fire(index)
-  }
+// Reports a lightning fire that's out, and ends any run of years if it caused a loss.
+fn Session.wrap_up_fire(edit self, index: Size, was_asked: Bool) -> List<Text> {
+  lines = report.paragraph(report.fire_summary(@game.forest, index)) + @end_run_on_loss(index)
+  forest = @game.forest
+  is_worth_a_map = forest.fires[index].burns.size >= 10 and (was_asked or forest.is_loss(index))
+  if is_worth_a_map { maps.past_fire_map(forest, index) + lines } else { lines }
 }
 
-fn Session.tell_of_spring(self, take briefing: List<Text>) -> List<Text> {
-  heading: List<Text> = ["", report.year_heading(@game)]
-  if @run is none { heading + briefing } else { heading }
+// The warden would want to think again after a loss.
+fn Session.end_run_on_loss(edit self, fire_index: Size) -> List<Text> {
+  if not @game.forest.is_loss(fire_index) { return [] }
+  was_cut_short = @run is some(run) and run.would_be_missed(@game)
+  @run = none
+  if was_cut_short { ["After that, you take things a year at a time again."] } else { [] }
 }
 
 fn Session.ask_about_fire(self, reason: Reason) -> List<Text> {
@@ -343,59 +335,5 @@ fn Session.ask_about_fire(self, reason: Reason) -> List<Text> {
 
   :deciding(fire) = @game.phase else panic("no fire is burning")
   headline: List<Text> = ["", report.headline(reason, fire)]
-  headline + @live_map(fire) + report.conditions(fire)
-}
-
-// A fire is handled by proxy if the plan or a standing answer saw it out, and the warden wasn't
-// asked.
-fn Session.tell_of_fire(edit self, index: Size, is_by_proxy: Bool = false) -> List<Text> {
-  forest = @game.forest
-  fire = forest.fires[index]
-
-  var summary = report.paragraph(report.fire_summary(forest, index))
-
-  // The warden would want to think again after a loss.
-  is_loss = forest.is_loss(index)
-  if is_loss {
-    if @run is some(run) and run.would_be_missed(@game) {
-      summary.push("After that, you take things a year at a time again.")
-    }
-
-    @run = none
-  }
-
-  is_worth_a_map = if fire.kind == :planned {
-    report.has_escaped(fire) and @run?.answer is none
-  } else {
-    fire.burns.size >= 10 and (not is_by_proxy or is_loss)
-  }
-
-  if not is_worth_a_map { return summary }
-  @past_map(index) + summary
-}
-
-// The land only takes a fire's marks once it's out.
-fn Session.before_the_fire(self, spot: Spot) -> List<Text> {
-  if @game.phase is :deciding(fire) and fire.burns.has(spot) {
-    ["The fire has reached it. This is how it stood before."]
-  } else {
-    []
-  }
-}
-
-fn Session.past_map(self, index: Size) -> List<Text> {
-  maps.fire_map(@game.forest.fires[index], @old_tree_before(index))
-}
-
-fn Session.live_map(self, fire: Fire) -> List<Text> {
-  maps.fire_map(fire, @old_tree_before(@game.forest.fires.size))
-}
-
-// Where the old tree stood, if it was alive when this fire began.
-fn Session.old_tree_before(self, fire_index: Size) -> Spot? {
-  if @game.forest.fatal_fire is some(fatal) and fatal < fire_index {
-    none
-  } else {
-    @game.forest.old_tree
-  }
+  headline + maps.live_fire_map(@game.forest, fire) + report.conditions(fire)
 }

@@ -1,4 +1,4 @@
-import ./grid { Area }
+import ./grid { Area, Spot }
 import ./work { Task }
 
 fn Session.say(edit self, line: Str) -> Text { @reply(line).join("\n") }
