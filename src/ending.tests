@@ -1,6 +1,5 @@
 import ./orders { Orders }
-import ./samples { area, lit, unburned, with_dead_tree }
-import ./work { Job }
+import ./samples { job, lit, unburned, with_dead_tree }
 import ./grid
 
 test "a player who does just what a rival does has that rival's column" {
@@ -48,7 +47,7 @@ test "the best verdict can be earned, and goes only to a warden who earned it" {
   for seed in 0..8 {
     var game = Game.new(seed), orders = Orders.new()
     for name in ["u6-x13", "r6-t10", "r11-t14", "o5-q9", "o10-q14", "k5-n9", "k10-n14"] {
-      _ = orders.give(Job { task: :burn, area: area(name) }, 10, edit game)
+      _ = orders.give(job(:burn, name), 10, edit game)
     }
 
     for year in 2..=101 {
@@ -89,7 +88,7 @@ test "a tally adds up the log, and counts the pines that are left" {
 
 test "each number stands in its own row and column" {
   var game = Game.new(7)
-  _ = game.do_job(Job { task: :burn, area: area("u7-v12") })
+  _ = game.do_job(job(:burn, "u7-v12"))
   game.play_until(61, :fight)
   columns = [
     tally(game.forest),
@@ -146,7 +145,7 @@ test "each rival's column covers all of the player's years, or says where it end
   // A warden who fights everything seldom loses the village, but does with seed 171.
   for seed in List.filled_by(20, seed => seed) + [171] {
     var game = Game.new(seed)
-    _ = game.do_job(Job { task: :burn, area: area("u7-v12") })
+    _ = game.do_job(job(:burn, "u7-v12"))
     for year in [30, 70, 101] {
       game.play_until(year, :fight)
       text = reckoning(game).join(" ")

@@ -1,6 +1,6 @@
 import ./budget { Shortfall }
 import ./patch { Patch }
-import ./samples { played }
+import ./samples { area, job, played }
 
 fn woody_fuel(game: Game) -> Int {
   grid.spots.sum(spot => game.forest.land.at(spot).wood + game.forest.land.at(spot).young)
@@ -70,12 +70,10 @@ test "the village pays more to a warden who puts fires out" {
   expect played(seed, 10, :fight).budget.grant > played(seed, 10, :watch).budget.grant
 }
 
-fn area(name: Str) -> Area { Area.parse(name) else panic("that's no area") }
-
 test "thinning turns young trees into slash, only where it's ordered" {
   var game = Game.new(7)
   before = game.forest.land
-  expect game.do_job(Job { task: :thin, area: area("q14-s14") }) == :thinned(area("q14-s14"), 3)
+  expect game.do_job(job(:thin, "q14-s14")) == :thinned(area("q14-s14"), 3)
   expect game.budget.left() == 58
   for spot in grid.spots {
     (was, now) = (before.at(spot), game.forest.land.at(spot))
@@ -86,8 +84,8 @@ test "thinning turns young trees into slash, only where it's ordered" {
     }
   }
 
-  expect game.do_job(Job { task: :thin, area: area("q14-s14") }) fails NothingToDo { .. }
-  expect game.do_job(Job { task: :burn, area: area("a1-x14") }) fails Shortfall { left: 58, .. }
+  expect game.do_job(job(:thin, "q14-s14")) fails NothingToDo { .. }
+  expect game.do_job(job(:burn, "a1-x14")) fails Shortfall { left: 58, .. }
 }
 
 test "the old tree's patch is thinned like any other, for the same price" {
@@ -100,7 +98,7 @@ test "the old tree's patch is thinned like any other, for the same price" {
 
 test "a planned burn around the village lights no home" (seed: Int) {
   var game = Game.new(seed)
-  expect game.do_job(Job { task: :burn, area: area("v7-x12") }) == :burned(0)
+  expect game.do_job(job(:burn, "v7-x12")) == :burned(0)
   expect game.forest.fires[0].burns.all(
     (spot, burn) => burn.cause != :lit or not grid.village.has(spot)
   )

@@ -1,8 +1,9 @@
 import random
 import ./fire { Kind }
-import ./grid { Area }
+import ./grid
 import ./land { Land }
 import ./patch { Patch }
+import ./samples { area }
 import ./weather { Weather, Wind }
 
 // A fire that takes just this area of a meadow, which has the village at W8-X11.
@@ -10,7 +11,7 @@ fn fire_over(name: Str, kind: Kind = :lightning) -> Fire {
   var land = Land.filled(Patch { grass: 80 }), rng = random.new(1)
   for spot in grid.village { land.set(spot, Patch { ground: :homes }) }
   weather = Weather { dryness: :dry, winds: [Wind { toward: :east, strength: :calm }] }
-  Fire.light(1, kind, land, weather, Area.parse(name) else panic("that's no area"), edit rng)
+  Fire.light(1, kind, land, weather, area(name), edit rng)
 }
 
 fn fought(name: Str) -> Fire {

@@ -1,10 +1,7 @@
 import ./game { Choice }
 import ./grid { Area }
+import ./samples { job }
 import ./work { Task }
-
-fn job(task: Task, name: Str) -> Job {
-  Job { task, area: Area.parse(name) else panic("that's no area") }
-}
 
 test "a standing burn comes around on time, or as soon as the drought is over" {
   var game = Game.new(each(0..5)), orders = Orders {}, due = 1

@@ -3,6 +3,7 @@
 import random { Rng }
 import ./budget { Crews, Shortfall }
 import ./game { Game }
+import ./player { play }
 import ./samples
 import ./session { Session }
 import ./work { Job, NothingToDo, Task }
@@ -126,13 +127,7 @@ const areas: List<Text> = ["v7-v12", "v8-v9", "u9-v11", "o5-q9", "c10-d11", "c10
 
 fn any_job(edit rng: Rng) -> Job {
   task: Task = if rng.below(3) == 0 { :thin } else { :burn }
-  Job { task, area: samples.area(areas[rng.below(areas.size)]) }
-}
-
-// A loss ends the standing answer, so the year's later fires are fought in person.
-fn fight_through_a_year(edit session: Session) {
-  _ = session.reply("next 1 fight")
-  while session.game.phase is :deciding(_) { _ = session.reply("fight") }
+  samples.job(task, areas[rng.below(areas.size)])
 }
 
 test "whatever is ordered, crews does what the slow model does, and says so" {
@@ -143,13 +138,13 @@ test "whatever is ordered, crews does what the slow model does, and says so" {
 
     // The fuel builds up first, so that burns cause losses.
     for _ in 0..seed % 80 {
-      fight_through_a_year(edit session)
+      _ = play(edit session, "next 1 fight")
       model.next_year()
     }
 
     // Some wardens begin with a risky burn of their own.
     if seed >= 200 and model.game.phase is :spring {
-      job = Job { task: :burn, area: samples.area("v8-v11") }
+      job = samples.job(:burn, "v8-v11")
       _ = session.reply(job.name())
       _ = model.do_job(job)
     }
@@ -164,7 +159,7 @@ test "whatever is ordered, crews does what the slow model does, and says so" {
       if model.game.phase is not :spring { break }
       match if step < 4 { 3 } else { rng.below(10) } {
         0 => {
-          fight_through_a_year(edit session)
+          _ = play(edit session, "next 1 fight")
           model.next_year()
         }
         1 => {

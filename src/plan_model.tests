@@ -3,6 +3,7 @@
 import ./fire { Fire }
 import ./game { Choice, Game }
 import ./grid { Area, Spot }
+import ./player { play }
 import ./session { Session }
 
 type Verb = ask | fight | watch
@@ -123,9 +124,9 @@ fn story(fire: Fire, wishes: [Wish], standing: Choice?, patience: Int) -> Story 
 }
 
 // Keeps just the lines that the model speaks of.
-fn gist(lines: [Text]) -> List<Text> {
+fn gist(text: Str) -> List<Text> {
   var kept = List<Text>()
-  for line in lines {
+  for line in text.lines() {
     if line.starts_with("The lookout") or line.starts_with("Rule ") { kept.push(line) }
     if line.starts_with("Lightning") and not line.contains("finds nothing") {
       kept.push("(strike)")
@@ -136,16 +137,6 @@ fn gist(lines: [Text]) -> List<Text> {
   }
 
   kept
-}
-
-fn play_a_year(edit session: Session, standing: Choice?, patience: Int) -> List<Text> {
-  var lines = session.reply("next 1 {standing?.name else ""}")
-  while session.game.phase is :deciding(fire) {
-    answer = if fire.day < patience { "watch" } else { "fight" }
-    lines += session.reply(answer)
-  }
-
-  lines
 }
 
 // Types the wishes, and returns those that should have become rules.
@@ -174,7 +165,7 @@ fn expect_as_modeled(seed: Int, wishes: [Wish], years: [Choice?], patience: Int)
   for answer in years {
     if session.game.phase is :over(_) { break }
     first = session.game.forest.fires.size
-    lines = gist(play_a_year(edit session, answer, patience))
+    lines = gist(play(edit session, "next 1 {answer?.name else ""}", patience))
 
     forest = session.game.forest
     var standing = answer, expected = List<Text>()
@@ -292,7 +283,7 @@ test "fires that are watched throughout end as they would have, whoever does the
   var session = Session.new(seed), unplanned = Game.new(seed)
   _ = give(edit session, wishes.filter(each => each.verb != :fight))
   for stands in is_standing {
-    _ = play_a_year(edit session, if stands { :watch } else { none }, patience: 99)
+    _ = play(edit session, if stands { "next 1 watch" } else { "next 1" }, patience: 99)
   }
 
   unplanned.play_until(13, :watch)
@@ -303,8 +294,8 @@ test "the rivals ignore the plan" {
   var session = Session.new(7), unplanned = Session.new(7)
   _ = give(edit session, [wish(:fight)])
   for _ in 0..10 {
-    _ = play_a_year(edit session, none, patience: 0)
-    _ = play_a_year(edit unplanned, none, patience: 0)
+    _ = play(edit session, "next 1")
+    _ = play(edit unplanned, "next 1")
   }
 
   expect session.reply("quit") == unplanned.reply("quit")

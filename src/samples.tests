@@ -1,4 +1,4 @@
-// Forests with a past, for the tests of what's printed about them.
+// Games, forests and fires with a past, and other helpers that the tests share.
 import random
 import ./command
 import ./fire { Fire, Kind }
@@ -7,7 +7,7 @@ import ./game { Choice, Game }
 import ./grid { Area }
 import ./plan { Plan, no_plan }
 import ./weather { Dryness, Strength, Weather, Wind }
-import ./work { Job }
+import ./work { Job, Task }
 
 // A whole tenure under a warden who changes tack from year to year, so that its log has every kind
 // of fire.
@@ -16,7 +16,7 @@ pub fn tenure(seed: Int) -> Forest {
   while game.phase is not :over(_) {
     year = game.forest.year
     if game.phase is :spring and year % 15 == 0 {
-      _ = game.do_job(Job { task: :burn, area: area("o4-q7") }) catch _ {}
+      _ = game.do_job(job(:burn, "o4-q7")) catch _ {}
     }
 
     if game.phase is :deciding(fire) {
@@ -38,6 +38,8 @@ pub fn played(seed: Int, year: Int, choice: Choice) -> Game {
 }
 
 pub fn area(name: Str) -> Area { Area.parse(name) else panic("that's no area") }
+
+pub fn job(task: Task, name: Str) -> Job { Job { task, area: area(name) } }
 
 // Seed 7's forest after this many ordinary years with no fire. Its old tree is at Q5.
 pub fn unburned(years: Int) -> Forest {

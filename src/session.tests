@@ -1,42 +1,40 @@
 import ./grid { Area, Spot }
+import ./player { after, answer, at_first_strike, outline, play, say, with_plan }
 import ./work { Task }
 
-fn Session.say(edit self, line: Str) -> Text { @reply(line).join("\n") }
-
-// A session that's waiting for its first choice.
-fn at_first_strike(seed: Int) -> Session {
-  var session = Session.new(seed)
-  _ = session.say("next 50")
+// A session that's waiting for a choice about a fire that has just reached the old tree.
+fn with_fire_at_the_tree() -> Session {
+  session = after(26, ["next 50", "watch"])
+  expect session.game.phase is :deciding(fire) and fire.is_burning(session.game.forest.old_tree)
   session
 }
 
 test "a strike shows the map and the weather, and waits" {
   var session = Session.new(7)
-  text = session.say("next 50")
+  text = say(edit session, "next 50")
   expect text.contains("Lightning strikes")
     and text.contains("[*]")
     and text.contains("The fuel is")
   expect text.ends_with("> You have 2 crews. Fight or watch?")
-  expect session.say("next")
+  expect say(edit session, "next")
     == "There's a fire to see to first.\n> You have 2 crews. Fight or watch?"
-  expect session.say("fight").contains("Fire 1, at")
+  expect say(edit session, "fight").contains("Fire 1, at")
     and session.game.forest.fires[0].fought_from == 0
 }
 
 test "the lookout calls when a watched fire gets next to the homes, in time to save them" {
   var session = Session.new(433)
-  expect session.say("next").contains("Lightning strikes U10")
-  call = session.say("watch")
+  expect say(edit session, "next").contains("Lightning strikes U10")
+  call = say(edit session, "watch")
   expect call.starts_with("\nThe lookout calls on day 2: the fire is at our doors!\n")
   expect call.contains("[.]")
     and call.ends_with("The fire is 1 patch from the village.\n> You have 2 crews. Fight or watch?")
-  expect session.say("fight").starts_with("Fire 1, at U10, fought from day 2: 2 patches.\n")
+  expect say(edit session, "fight").starts_with("Fire 1, at U10, fought from day 2: 2 patches.\n")
 }
 
 test "a fire at our doors brings one call, and none under a standing answer" {
-  var asked = at_first_strike(433), standing = Session.new(433)
-  _ = asked.say("watch")
-  for text in [asked.say("watch"), standing.say("next 1 watch")] {
+  var asked = after(433, ["next 50", "watch"]), standing = Session.new(433)
+  for text in [say(edit asked, "watch"), say(edit standing, "next 1 watch")] {
     expect text.contains("Fire 1, at U10, watched: 29 patches. 15 HOMES BURNED.")
     expect not text.contains("The lookout calls")
   }
@@ -44,72 +42,73 @@ test "a fire at our doors brings one call, and none under a standing answer" {
 
 test "a strike that's already next to a home doesn't use up the call" {
   var session = Session.new(39)
-  expect session.say("next").contains("Lightning strikes V10")
-  expect session.say("watch").contains("The lookout calls on day 2: the fire is at our doors!")
-  expect session.say("fight").starts_with("Fire 1, at V10, fought from day 2: 3 patches.\n")
+  expect say(edit session, "next").contains("Lightning strikes V10")
+  expect say(edit session, "watch")
+    .contains("The lookout calls on day 2: the fire is at our doors!")
+  expect say(edit session, "fight").starts_with("Fire 1, at V10, fought from day 2: 3 patches.\n")
 }
 
 test "a fire that leaps from afar to our doors brings that call, which uses up the other" {
   var session = at_first_strike(111)
-  expect session.say("watch").starts_with("\nThe lookout calls on day 4: the fire is at our doors!")
-  expect not session.say("watch").contains("closing on the village")
+  expect say(edit session, "watch")
+    .starts_with("\nThe lookout calls on day 4: the fire is at our doors!")
+  expect not say(edit session, "watch").contains("closing on the village")
 }
 
 test "a standing answer is used for those years, and no longer" {
   var session = Session.new(7)
-  expect not session.say("next 5 fight").contains("Fight or watch?")
+  expect not say(edit session, "next 5 fight").contains("Fight or watch?")
   expect session.game.forest.year == 6 and session.game.phase == :spring
-  expect session.say("next 50").ends_with("> You have 2 crews. Fight or watch?")
+  expect say(edit session, "next 50").ends_with("> You have 2 crews. Fight or watch?")
 }
 
 test "once a run of years is over, a burn that escapes is mapped as usual" {
-  var session = Session.new(13)
-  _ = session.say("next 25 fight")
+  var session = after(13, ["next 25 fight"])
   expect session.game.forest.year == 26
-  text = session.say("burn q3-t7")
+  text = say(edit session, "burn q3-t7")
   expect text.contains("ESCAPED") and text.contains("[ ] where it began")
 }
 
 test "stop ends a run of years at the coming spring" {
   var session = at_first_strike(7)
   year = session.game.forest.year
-  expect session.answer("thin Q14") == "There's a fire to see to first."
-  expect session.answer("stop") == "You'll be asked for orders each spring."
-  while session.game.phase is :deciding(_) { _ = session.say("fight") }
+  expect answer(edit session, "thin Q14") == "There's a fire to see to first."
+  expect answer(edit session, "stop") == "You'll be asked for orders each spring."
+  _ = play(edit session, "fight")
   expect session.game.forest.year == year + 1
 }
 
 test "there's nothing to fight in spring" {
   var session = Session.new(7)
-  expect session.say("fight").starts_with("Nothing is burning.\n")
+  expect say(edit session, "fight").starts_with("Nothing is burning.\n")
 }
 
 test "crews are paid from the budget, and stay on from year to year" {
   var session = Session.new(7)
-  expect session.say("crews 7").starts_with("That costs $75k, and you have $70k left this year.")
-  expect session.say("crews 4").starts_with("> $40k to spend, and 4 crews paid.")
-  expect session.say("next 3 fight").contains("4 crews paid")
+  expect say(edit session, "crews 7")
+    .starts_with("That costs $75k, and you have $70k left this year.")
+  expect say(edit session, "crews 4").starts_with("> $40k to spend, and 4 crews paid.")
+  expect say(edit session, "next 3 fight").contains("4 crews paid")
 }
 
 test "a run of years says when crews are let go, goes on, and doesn't hire them back" {
-  var session = Session.new(93)
-  _ = session.say("crews 6")
-  text = session.say("next 3 watch")
+  var session = after(93, ["crews 6"])
+  text = say(edit session, "next 3 watch")
   expect text.contains("=\nThe grant can't pay 6 crews, so you're down to 5.\nFire 3, at N13")
   expect text.count("can't pay") == 1 and text.contains("grants you $90k.")
   expect text.ends_with("> $15k to spend, and 5 crews paid. Thin, burn, crews or next?")
 }
 
 test "crews that are let go are told of between the briefing and the standing orders" {
-  var session = Session.new(93)
-  for line in ["crews 6", "thin X14 every 2"] { _ = session.say(line) }
-  expect session.say("next 2 watch").ends_with("""
+  var session = after(93, ["crews 6", "thin X14 every 2"])
+  expect say(edit session, "next 2 watch").ends_with("""
     Pines: 277 open, 2 crowded, 0 choked.
     The grant can't pay 6 crews, so you're down to 5.
     There's no need to thin X14 this time.
     > $14k to spend, and 5 crews paid. Thin, burn, crews or next?
     """)
-  expect session.say("crews 1") == "> $74k to spend, and 1 crew paid. Thin, burn, crews or next?"
+  expect say(edit session, "crews 1")
+    == "> $74k to spend, and 1 crew paid. Thin, burn, crews or next?"
 }
 
 test "the warden is told in each spring that loses crews, and in no other" {
@@ -118,9 +117,9 @@ test "the warden is told in each spring that loses crews, and in no other" {
   for seed in 0..20 {
     var session = Session.new(seed)
     while session.game.forest.year < 40 and session.game.phase is not :over(_) {
-      _ = session.say("crews {session.game.budget.grant / 15}")
+      _ = say(edit session, "crews {session.game.budget.grant / 15}")
       before = session.game.budget.crews
-      text = session.say_and_fight("next 1 watch")
+      text = play(edit session, "next 1 watch")
       kept = session.game.budget.crews
       expect text.lines().filter(line => line.contains("can't pay")).join("")
         == if kept == before {
@@ -138,34 +137,35 @@ test "the warden is told in each spring that loses crews, and in no other" {
 
 test "a standing order is carried out in the springs that are skipped" {
   var session = Session.new(7)
-  expect session.say("thin q14-s14 every 12").starts_with("Thinned 3 patches at Q14-S14.")
-  expect session.say("orders").starts_with("1. thin Q14-S14 every 12: next in 1923")
-  expect session.say("next 13 fight").count("Thinned") == 1
-  expect session.say("cancel 1").starts_with("Canceled the order to thin Q14-S14.")
-  expect session.say("next 13 fight").count("Thinned") == 0
+  expect say(edit session, "thin q14-s14 every 12").starts_with("Thinned 3 patches at Q14-S14.")
+  expect say(edit session, "orders").starts_with("1. thin Q14-S14 every 12: next in 1923")
+  expect say(edit session, "next 13 fight").count("Thinned") == 1
+  expect say(edit session, "cancel 1").starts_with("Canceled the order to thin Q14-S14.")
+  expect say(edit session, "next 13 fight").count("Thinned") == 0
 }
 
 test "a burn with nothing to light is listed at no cost, until its fuel grows back" {
   var session = after(7, ["burn W8-X11 every 3", "burn C3 every 6", "burn U7-V12 every 8"])
-  expect session.answer("orders") == """
+  expect answer(edit session, "orders") == """
     1. burn W8-X11 every 3: next in 1914, and $0k as it stands
     2. burn C3 every 6: next in 1917, and $0k as it stands
     3. burn U7-V12 every 8: next in 1919, and $0k as it stands
     """
-  _ = session.say("next 3 fight")
-  expect session.answer("orders").ends_with("next in 1919, and $42k as it stands")
+  _ = say(edit session, "next 3 fight")
+  expect answer(edit session, "orders").ends_with("next in 1919, and $42k as it stands")
 }
 
 test "an order that's given again counts from its last time, and is tried only if that makes it due" {
   var session = after(7, ["burn U7-V12 every 8", "thin Q14-S14 every 5", "next 3 fight"])
-  expect session.say("burn U7-V12 every 20") == """
+  expect say(edit session, "burn U7-V12 every 20") == """
     1. burn U7-V12 every 20: next in 1931, and $42k as it stands
     > $84k to spend, and 2 crews paid. Thin, burn, crews or next?
     """
-  expect session.answer("burn V12-U7 every 4")
+  expect answer(edit session, "burn V12-U7 every 4")
     == "1. burn U7-V12 every 4: next in 1915, and $42k as it stands"
-  expect session.answer("burn U7-V12 every 3") == "Fire 6, at U7-V12, a planned burn: 12 patches."
-  expect session.answer("orders") == """
+  expect answer(edit session, "burn U7-V12 every 3")
+    == "Fire 6, at U7-V12, a planned burn: 12 patches."
+  expect answer(edit session, "orders") == """
     1. thin Q14-S14 every 5: next in 1916, and $0k as it stands
     2. burn U7-V12 every 3: next in 1917, and $0k as it stands
     """
@@ -173,14 +173,14 @@ test "an order that's given again counts from its last time, and is tried only i
 
 test "an order that wasn't needed counts from then, and an overdue one that's given again is new" {
   var session = after(7, ["thin Q14-S14 every 2", "burn U7-V12 every 2"])
-  expect session.answer("thin Q14-S14 every 2")
+  expect answer(edit session, "thin Q14-S14 every 2")
     == "1. thin Q14-S14 every 2: next in 1913, and $0k as it stands"
-  expect session.say("next 2 fight").contains("There's no need to thin Q14-S14 this time.")
-  expect session.answer("burn U7-V12 every 20")
+  expect say(edit session, "next 2 fight").contains("There's no need to thin Q14-S14 this time.")
+  expect answer(edit session, "burn U7-V12 every 20")
     == "The order to burn U7-V12 waits for the drought to end."
-  expect session.answer("thin Q14-S14 every 9")
+  expect answer(edit session, "thin Q14-S14 every 9")
     == "1. thin Q14-S14 every 9: next in 1922, and $0k as it stands"
-  expect session.answer("orders") == """
+  expect answer(edit session, "orders") == """
     1. thin Q14-S14 every 9: next in 1922, and $0k as it stands
     2. burn U7-V12 every 20: overdue, and $42k as it stands
     """
@@ -188,32 +188,30 @@ test "an order that wasn't needed counts from then, and an overdue one that's gi
 
 test "an order that's waiting is listed as overdue" {
   var session = Session.new(7)
-  expect session.say("burn a1-x14 every 5").starts_with("The order to burn A1-X14 waits:")
-  expect session.say("orders").starts_with("1. burn A1-X14 every 5: overdue")
+  expect say(edit session, "burn a1-x14 every 5").starts_with("The order to burn A1-X14 waits:")
+  expect say(edit session, "orders").starts_with("1. burn A1-X14 every 5: overdue")
 }
 
 test "a large fire that was answered in person is mapped when it's out" {
   var session = at_first_strike(7)
-  (map, some(_)) =
-    session.say("watch").cut_text("Fire 1, at F8, watched: 32 patches.") else panic("no summary")
+  (map, some(_)) = say(edit session, "watch").cut_text("Fire 1, at F8, watched: 32 patches.")
+    else panic("no summary")
   expect map.contains("[.]")
 }
 
 test "the log lists past fires, and each can be mapped again" {
   var session = Session.new(7)
-  expect session.say("fire 1").starts_with("There's no fire 1 in the log.")
-  _ = session.say("next 1 watch")
-  expect session.say("log").starts_with("1911: Fire 1, at F8, watched:")
-  expect session.say("fire 1").contains("[.]")
-  expect session.say(each("fire 0", "fire -9223372036854775808")).starts_with("There's no fire")
+  expect say(edit session, "fire 1").starts_with("There's no fire 1 in the log.")
+  _ = say(edit session, "next 1 watch")
+  expect say(edit session, "log").starts_with("1911: Fire 1, at F8, watched:")
+  expect say(edit session, "fire 1").contains("[.]")
+  expect say(edit session, each("fire 0", "fire -9223372036854775808"))
+    .starts_with("There's no fire")
 }
 
 test "a past fire's map shows the old tree only if it was alive then" {
   var session = Session.new(1)
-  while session.game.phase is not :over(_) {
-    _ = session.say(if session.game.phase == :spring { "next 100 fight" } else { "fight" })
-  }
-
+  while session.game.phase is not :over(_) { _ = play(edit session, "next 100 fight") }
   forest = session.game.forest
   fatal = forest.fatal_fire else panic("the tree survived")
   expect fatal + 1 < forest.fires.size
@@ -225,48 +223,37 @@ test "a past fire's map shows the old tree only if it was alive then" {
 
 test "the reckoning is told once, at the end or on quitting" {
   var early = Session.new(7)
-  expect early.say("quit").contains("You hand in your badge in 1911.") and early.has_quit
+  expect say(edit early, "quit").contains("You hand in your badge in 1911.") and early.has_quit
 
   var session = Session.new(7), text = ""
-  while session.game.phase is not :over(_) {
-    text += session.say(if session.game.phase == :spring { "next 100 fight" } else { "fight" })
-  }
-
+  while session.game.phase is not :over(_) { text += play(edit session, "next 100 fight") }
   expect text.count("The century is over.") == 1 and text.contains("The old tree at")
-  expect session.say(each("next", "burn a4", "crews 1")).starts_with("You're no longer the warden.")
-  expect session.say("quit") == ""
-}
-
-// A session that's waiting for a choice about a fire that has just reached the old tree.
-fn with_fire_at_the_tree() -> Session {
-  var session = at_first_strike(26)
-  _ = session.say("watch")
-  expect session.game.phase is :deciding(fire) and fire.is_burning(session.game.forest.old_tree)
-  session
+  expect say(edit session, each("next", "burn a4", "crews 1"))
+    .starts_with("You're no longer the warden.")
+  expect say(edit session, "quit") == ""
 }
 
 test "a fire that has reached the old tree scars it, even if the warden quits" {
   var session = with_fire_at_the_tree()
-  expect session.say("quit").contains("and you let it burn. A shallow scar.")
+  expect say(edit session, "quit").contains("and you let it burn. A shallow scar.")
 }
 
 test "homes that have burned are in the reckoning, even if the warden quits during their fire" {
-  var session = Session.new(9)
-  for line in ["next 45 fight", "next 100", "watch", "watch"] { _ = session.say(line) }
+  var session = after(9, ["next 45 fight", "next 100", "watch", "watch"])
   expect session.game.forest.fires.sum(fire => fire.homes_lost()) == 5
   expect session.game.phase is :deciding(fire) and fire.homes_lost() == 10
-  expect session.say("quit").words().list().join(" ").contains("Homes burned 15 ")
+  expect say(edit session, "quit").words().list().join(" ").contains("Homes burned 15 ")
 }
 
 test "the old tree's story says when it leaves out a fire that has reached the tree" {
   var reached = with_fire_at_the_tree(), spared = at_first_strike(7)
-  expect reached.say("tree").starts_with("The fire has reached it.")
-  expect spared.say("tree").starts_with("The old tree at Q5")
+  expect say(edit reached, "tree").starts_with("The fire has reached it.")
+  expect say(edit spared, "tree").starts_with("The old tree at Q5")
 }
 
 test "a loss ends a run of years, and the standing answer with it" {
   var session = Session.new(6)
-  text = session.say("next 100 watch")
+  text = say(edit session, "next 100 watch")
   expect text.count("BURNED.") == 1 and text.contains("you take things a year at a time again.")
   expect session.game.phase is not :over(_) and session.run is none
 }
@@ -274,9 +261,7 @@ test "a loss ends a run of years, and the standing answer with it" {
 test "homes that a standing burn takes end a run of years too" {
   var cases = 0
   for seed in 0..20 {
-    var session = Session.new(seed)
-    _ = session.say("burn v7-v12 every 25")
-    _ = session.say("next 100 fight")
+    var session = after(seed, ["burn v7-v12 every 25", "next 100 fight"])
     fires = session.game.forest.fires
     loss = fires.find_where(fire => fire.homes_lost() > 0) else continue
     if fires[loss].kind != :planned or fires[loss].year == 1 { continue }
@@ -289,10 +274,8 @@ test "homes that a standing burn takes end a run of years too" {
 
 // Seed 168 in 1917, when the first of its standing orders has just burned homes.
 fn after_a_standing_loss(later_orders: [Text]) -> (Session, Text) {
-  var session = Session.new(168)
-  _ = session.say("burn V7-V12 every 6")
-  for line in later_orders { _ = session.say(line) }
-  text = session.say("next 20 fight")
+  var session = after(168, ["burn V7-V12 every 6"] + later_orders)
+  text = say(edit session, "next 20 fight")
   (session, text)
 }
 
@@ -307,27 +290,22 @@ test "a standing burn's loss holds up the other burns for a year, but not the th
     """)
 
   var session = copy stopped
-  expect session.say("orders").contains("2. burn C10-D11 every 6: overdue, and $18k as it stands")
-  expect session.say("next 1 fight").contains("Fire 10, at C10-D11, a planned burn: 5 patches.")
+  expect say(edit session, "orders")
+    .contains("2. burn C10-D11 every 6: overdue, and $18k as it stands")
+  expect say(edit session, "next 1 fight")
+    .contains("Fire 10, at C10-D11, a planned burn: 5 patches.")
 }
 
 test "a burn that's ordered at the prompt goes ahead after a loss, standing or not" {
   var session = after_a_standing_loss(["burn C10-D11 every 6"]).0
-  expect session.say(each("burn C10-D11", "burn C10-D11 every 6")).starts_with("Fire 8, at C10-D11")
-}
-
-// Says this, and fights each fire that it's asked about, until the next spring's prompt.
-fn Session.say_and_fight(edit self, line: Str) -> Text {
-  var text = @say(line)
-  while @game.phase is :deciding(_) { text += "\n" + @say("fight") }
-  text
+  expect say(edit session, each("burn C10-D11", "burn C10-D11 every 6"))
+    .starts_with("Fire 8, at C10-D11")
 }
 
 test "a standing burn's loss in the last spring of a run brings the briefing, and says that it ended" {
-  var session = Session.new(3)
-  _ = session.say("burn v7-v12 every 25")
+  var session = after(3, ["burn v7-v12 every 25"])
   (_, some(spring)) =
-    session.say_and_fight("next 26").cut_text("== 1936, year 26") else panic("it ended earlier")
+    play(edit session, "next 26").cut_text("== 1936, year 26") else panic("it ended earlier")
   expect session.game.forest.year == 26 and spring.contains("a planned burn: 8 patches. 5 HOMES")
   expect spring.contains("The village (40 homes) is")
   expect spring.contains("After that, you take things a year at a time again.")
@@ -337,9 +315,8 @@ test "however a run of years ends, just that spring is briefed, and an early end
   set_time_limit(120s)
   (years, answer) = (each(25, 26, 27), each("", "fight", "watch"))
   for seed in 0..13 {
-    var session = Session.new(seed)
-    _ = session.say("burn v7-v12 every 25")
-    text = session.say_and_fight("next {years} {answer}")
+    var session = after(seed, ["burn v7-v12 every 25"])
+    text = play(edit session, "next {years} {answer}")
     year = session.game.forest.year
     (_, some(spring)) = text.cut_text("year {year} of 100") else panic("it has no heading")
     expect text.count("grants you") == 1 and spring.contains("grants you")
@@ -353,7 +330,7 @@ test "the old tree's death ends a run of years, even if no home burns" {
   for seed in 0..6 {
     var session = Session.new(seed), text = ""
     while session.game.forest.is_tree_alive() and session.game.phase is not :over(_) {
-      text = session.say(if session.game.phase == :spring { line } else { "fight" })
+      text = say(edit session, if session.game.phase == :spring { line } else { "fight" })
     }
 
     forest = session.game.forest
@@ -363,7 +340,7 @@ test "the old tree's death ends a run of years, even if no home burns" {
     expect forest.fires.size == fatal + 1
     expect text.contains("After that, you take things a year at a time again.")
 
-    while session.game.phase is :deciding(_) { _ = session.say("fight") }
+    _ = play(edit session, "fight")
     expect session.game.forest.year == forest.fires[fatal].year + 1
   }
 
@@ -372,42 +349,37 @@ test "the old tree's death ends a run of years, even if no home burns" {
 
 test "looking at a patch in the fire says that the picture is from before it" {
   var session = at_first_strike(7)
-  expect session.say("look f8").starts_with("The fire has reached it.")
-  expect session.say("look a4").starts_with("A4: ")
-}
-
-// The reply to a line, without its prompt.
-fn Session.answer(edit self, line: Str) -> Text {
-  lines = @reply(line)
-  lines[..lines.size - 1].join("\n")
+  expect say(edit session, "look f8").starts_with("The fire has reached it.")
+  expect say(edit session, "look a4").starts_with("A4: ")
 }
 
 test "rules are printed in the table's words and order, and renumbered when one is dropped" {
   var session = Session.new(7)
-  expect session.answer("plan") == "You have no plan."
-  expect session.answer("plan watch") == "Rule 1: watch."
+  expect answer(edit session, "plan") == "You have no plan."
+  expect answer(edit session, "plan watch") == "Rule 1: watch."
   for line in ["Plan FIGHT strong x14-s1", "plan fight S1-X14 strong"] {
-    expect session.answer(line)
+    expect answer(edit session, line)
       == "Rule 2: fight if any of it is in S1-X14 and there's at least a strong wind."
   }
 
-  expect session.answer("plan ask doors crowns gale tinder Q7") == """
+  expect answer(edit session, "plan ask doors crowns gale tinder Q7") == """
     Rule 3: ask if any of it is in Q7 and the fuel is at least dry as tinder and
     there's at least a gale and it's in the crowns and it's at our doors.
     """
-  expect session.answer("plan watch calm damp A1-R14").starts_with("Rule 4: watch if all of it")
-  expect session.answer("plan watch") == "Rule 1: watch."
+  expect answer(edit session, "plan watch calm damp A1-R14")
+    .starts_with("Rule 4: watch if all of it")
+  expect answer(edit session, "plan watch") == "Rule 1: watch."
   for line in ["plan watch crowns", "plan fight dry parched", "plan burn", "plan drop"] {
-    expect session.answer(line)
+    expect answer(edit session, line)
       == "Say plan, plan drop 2, or a rule, as in plan fight S1-X14 parched."
   }
 
   for number in [5, 0, Int.min_value()] {
-    expect session.answer("plan drop {number}") == "There's no rule {number}."
+    expect answer(edit session, "plan drop {number}") == "There's no rule {number}."
   }
 
-  expect session.answer("plan drop 2") == "Dropped rule 2."
-  expect session.answer("plan") == """
+  expect answer(edit session, "plan drop 2") == "Dropped rule 2."
+  expect answer(edit session, "plan") == """
     Rule 1: watch.
     Rule 2: ask if any of it is in Q7 and the fuel is at least dry as tinder and
     there's at least a gale and it's in the crowns and it's at our doors.
@@ -419,32 +391,20 @@ test "rules are printed in the table's words and order, and renumbered when one 
 test "the plan can be changed during a fire or after the end, and that changes nothing else" {
   var session = at_first_strike(7)
   if each(false, true) {
-    while session.game.phase is not :over(_) { _ = session.say_and_fight("next 100 fight") }
+    while session.game.phase is not :over(_) { _ = play(edit session, "next 100 fight") }
   }
 
   before = session.game
-  expect session.answer("plan fight") == "Rule 1: fight."
-  expect session.answer("plan") == "Rule 1: fight."
-  expect session.answer("plan drop 1") == "Dropped rule 1."
+  expect answer(edit session, "plan fight") == "Rule 1: fight."
+  expect answer(edit session, "plan") == "Rule 1: fight."
+  expect answer(edit session, "plan drop 1") == "Dropped rule 1."
   expect session.game.phase == before.phase and session.game.forest == before.forest
-}
-
-fn with_plan(seed: Int, rules: [Text]) -> Session {
-  var session = Session.new(seed)
-  for rule in rules { expect session.say("plan {rule}").starts_with("Rule ") }
-  session
-}
-
-// The reply to a line, with "(map)" in place of each map.
-fn Session.outline(edit self, line: Str) -> Text {
-  lines = @reply(line).filter(row => not row.starts_with(" ") or row.starts_with("    A B"))
-  lines.map(row => if row.starts_with(" ") { "(map)" } else { "{row}" }).join("\n")
 }
 
 test "a plan watches in silence, says when it sends the crews, and asks before it fights" {
   var session =
     with_plan(28, ["watch", "fight doors", "fight V7-X12", "fight crowns", "ask crowns tinder"])
-  text = session.outline("next 8")
+  text = outline(edit session, "next 8")
   expect text.contains("""
     =
     Rule 2 sends the crews.
@@ -466,10 +426,12 @@ test "a plan watches in silence, says when it sends the crews, and asks before i
 
 test "a plan doesn't watch a strike at our doors, and a new rule doesn't answer once I'm asked" {
   var session = with_plan(39, ["watch"])
-  expect session.outline("next").starts_with("\nLightning strikes V10, in open pines.\n(map)\n")
-  expect session.answer("plan fight doors") == "Rule 2: fight if it's at our doors."
-  expect session.say("watch").starts_with("\nThe lookout calls on day 2: the fire is at our doors!")
-  expect session.say("fight").starts_with("""
+  expect outline(edit session, "next")
+    .starts_with("\nLightning strikes V10, in open pines.\n(map)\n")
+  expect answer(edit session, "plan fight doors") == "Rule 2: fight if it's at our doors."
+  expect say(edit session, "watch")
+    .starts_with("\nThe lookout calls on day 2: the fire is at our doors!")
+  expect say(edit session, "fight").starts_with("""
     Fire 1, at V10, fought from day 2: 3 patches.
     Fire 2, at H8, watched: 93 patches, 2 in the crowns.
     """)
@@ -477,22 +439,22 @@ test "a plan doesn't watch a strike at our doors, and a new rule doesn't answer 
 
 test "a fire that outgrows the plan is put to me, and then gets its closing map" {
   var session = with_plan(91, ["watch A1-R14 parched"])
-  expect session.outline("next").starts_with("""
+  expect outline(edit session, "next").starts_with("""
     Fire 1, at F9, watched: 1 patch.
 
     The lookout calls on day 6: no rule of your plan applies!
     (map)
     The fuel is dry. There's a gale toward the northeast, and rain is 3 days off.
     """)
-  expect session.outline("fight")
+  expect outline(edit session, "fight")
     .starts_with("(map)\nFire 2, at O4, fought from day 6: 16 patches.")
 }
 
 test "an ask rule takes one fire from a standing answer, whose run goes on afterward" {
   var session = with_plan(108, ["ask O5-Q9"])
-  expect session.say("next 3 watch").contains("calls on day 5: rule 1 of your plan applies!")
-  expect session.say("watch").contains("calls on day 8: the fire is closing on the village!")
-  text = session.outline("watch")
+  expect say(edit session, "next 3 watch").contains("calls on day 5: rule 1 of your plan applies!")
+  expect say(edit session, "watch").contains("calls on day 8: the fire is closing on the village!")
+  text = outline(edit session, "watch")
   expect text.starts_with("(map)\nFire 2, at O11, watched: 73 patches. It scarred the old tree.")
   expect text.contains("=\nFire 3, at T5, watched: 2 patches.\n\n== 1914")
   expect session.game.forest.year == 4 and session.game.phase == :spring
@@ -501,26 +463,27 @@ test "an ask rule takes one fire from a standing answer, whose run goes on after
 test "a fire that a standing answer has watched at our doors is put to me with that call" {
   (seed, rule, day) = each((738, "ask strong", 8), (325, "ask crowns", 4))
   var session = with_plan(seed, [rule])
-  expect session.say("next 1 watch")
+  expect say(edit session, "next 1 watch")
     .starts_with("\nThe lookout calls on day {day}: the fire is at our doors!\n")
-  expect session.outline("watch").starts_with("(map)\nFire 1, at ")
+  expect outline(edit session, "watch").starts_with("(map)\nFire 1, at ")
 }
 
 test "a fire that has left our doors when it's put to me brings that call as it comes back" {
   var session = with_plan(1000, ["ask strong"])
-  expect session.say("next 1 watch")
+  expect say(edit session, "next 1 watch")
     .starts_with("\nThe lookout calls on day 5: rule 1 of your plan applies!\n")
-  expect session.say("watch")
+  expect say(edit session, "watch")
     .starts_with("\nThe lookout calls on day 6: the fire is at our doors!\n")
-  expect session.say("fight").contains("Fire 1, at W13, fought from day 6: 18 patches. 5 HOMES")
+  expect say(edit session, "fight")
+    .contains("Fire 1, at W13, fought from day 6: 18 patches. 5 HOMES")
 }
 
 test "a fire that's put to me beside only the homes that it has burned isn't at our doors" {
   var session = with_plan(877, ["ask strong"])
-  call = session.say("next 1 watch")
+  call = say(edit session, "next 1 watch")
   expect call.starts_with("\nThe lookout calls on day 13: rule 1 of your plan applies!\n")
   expect call.contains("The fire is 1 patch from the village.")
-  expect session.outline("watch").starts_with("""
+  expect outline(edit session, "watch").starts_with("""
     (map)
     Fire 1, at R9, watched: 87 patches. 15 HOMES BURNED. It scarred the old tree.
     After that, you take things a year at a time again.
@@ -529,27 +492,27 @@ test "a fire that's put to me beside only the homes that it has burned isn't at 
 
 test "while I watch, the lookout calls when a fight or ask rule begins to fit, and sends no crews" {
   var session = with_plan(388, ["fight S1-X14", "ask strong"])
-  expect session.say("next").starts_with("\nLightning strikes N11")
-  expect session.say("watch")
+  expect say(edit session, "next").starts_with("\nLightning strikes N11")
+  expect say(edit session, "watch")
     .starts_with("\nThe lookout calls on day 3: rule 2 of your plan applies!")
-  expect session.say("watch")
+  expect say(edit session, "watch")
     .starts_with("\nThe lookout calls on day 6: rule 1 of your plan applies!")
-  expect session.outline("fight")
+  expect outline(edit session, "fight")
     .starts_with("(map)\nFire 1, at N11, fought from day 6: 22 patches.")
 }
 
 test "the call names the lowest rule that's new that day, by its number as it is now" {
   var session = with_plan(388, ["ask gale", "ask", "watch", "fight strong", "ask strong"])
-  _ = session.say("next")
-  _ = session.say("plan drop 1")
-  expect session.say("watch")
+  _ = say(edit session, "next")
+  _ = say(edit session, "plan drop 1")
+  expect say(edit session, "watch")
     .starts_with("\nThe lookout calls on day 3: rule 3 of your plan applies!")
 }
 
 test "a rule that already fits as I add it brings no call" {
   var session = at_first_strike(7)
-  _ = session.say("plan fight")
-  expect session.outline("watch").starts_with("(map)\nFire 1, at F8, watched: 32 patches.")
+  _ = say(edit session, "plan fight")
+  expect outline(edit session, "watch").starts_with("(map)\nFire 1, at F8, watched: 32 patches.")
 }
 
 test "a standing answer decides the days on which no rule fits" {
@@ -569,7 +532,7 @@ test "a standing answer decides the days on which no rule fits" {
 
 test "a loss is mapped and ends the standing answer, but the plan stays" {
   var session = with_plan(433, ["watch"])
-  expect session.outline("next 5 watch").starts_with("""
+  expect outline(edit session, "next 5 watch").starts_with("""
     (map)
     Fire 1, at U10, watched: 29 patches. 15 HOMES BURNED.
     After that, you take things a year at a time again.
@@ -578,7 +541,7 @@ test "a loss is mapped and ends the standing answer, but the plan stays" {
 
     == 1912
     """)
-  expect session.answer("plan") == "Rule 1: watch."
+  expect answer(edit session, "plan") == "Rule 1: watch."
 }
 
 test "each rule that help shows can be typed" {
@@ -587,43 +550,44 @@ test "each rule that help shows can be typed" {
     .filter(line => ["watch", "fight", "ask"].any(action => line.starts_with("  plan {action}")))
   expect examples.size == 4
   for line in examples {
-    expect session.say(line.trim().cut_text("  ").0).starts_with("Rule ")
+    expect say(edit session, line.trim().cut_text("  ").0).starts_with("Rule ")
   }
 }
 
 test "a planned burn ignores the plan" {
   var planned = with_plan(7, [each("fight", "ask", "watch")]), plain = Session.new(7)
-  expect planned.say("burn U7-V12") == plain.say("burn U7-V12")
-}
-
-fn after(seed: Int, lines: [Text]) -> Session {
-  var session = Session.new(seed)
-  for line in lines { _ = session.say(line) }
-  session
+  expect say(edit planned, "burn U7-V12") == say(edit plain, "burn U7-V12")
 }
 
 test "an overdue order is tried again when crews are let go, and not when they're kept, hired or refused" {
   var session = after(7, ["crews 4", "burn U6-X13 every 8"])
-  expect session.answer("crews 3")
+  expect answer(edit session, "crews 3")
     == "The order to burn U6-X13 waits: it costs $78k, and you have $55k."
-  expect session.answer("crews 3") == "" and session.answer("crews 4") == ""
-  expect session.answer("crews 9") == "That costs $75k, and you have $40k left this year."
-  expect session.say("crews 1") == """
+  expect answer(edit session, "crews 3") == "" and answer(edit session, "crews 4") == ""
+  expect answer(edit session, "crews 9") == "That costs $75k, and you have $40k left this year."
+  expect say(edit session, "crews 1") == """
     Fire 1, at U6-X13, a planned burn: 26 patches.
     > $7k to spend, and 1 crew paid. Thin, burn, crews or next?
     """
-  expect session.answer("orders") == "1. burn U6-X13 every 8: next in 1919, and $0k as it stands"
-  expect session.answer("crews 2") == "That costs $15k, and you have $7k left this year."
+  expect answer(edit session, "orders")
+    == "1. burn U6-X13 every 8: next in 1919, and $0k as it stands"
+  expect answer(edit session, "crews 2") == "That costs $15k, and you have $7k left this year."
 }
 
 test "the longest overdue order has first call on the wages, and keeps its number" {
-  var session = after(1, ["crews 4", "burn V6-V14 every 2", "burn C3-F5 every 6"])
-  for line in ["next 1 watch", "crews 5", "next 1 watch"] { _ = session.say(line) }
-  expect session.answer("crews 3") == """
+  var session = after(1, [
+    "crews 4",
+    "burn V6-V14 every 2",
+    "burn C3-F5 every 6",
+    "next 1 watch",
+    "crews 5",
+    "next 1 watch",
+  ])
+  expect answer(edit session, "crews 3") == """
     Fire 4, at C3-F5, a planned burn: 13 patches.
     The order to burn V6-V14 waits: it costs $30k, and you have $8k.
     """
-  expect session.answer("orders") == """
+  expect answer(edit session, "orders") == """
     1. burn V6-V14 every 2: overdue, and $30k as it stands
     2. burn C3-F5 every 6: next in 1919, and $0k as it stands
     """
@@ -631,14 +595,17 @@ test "the longest overdue order has first call on the wages, and keeps its numbe
 
 test "orders of one year are tried as they're listed, and a cheap one may pass a dear one" {
   var session = after(1, ["crews 6"])
-  for area in ["A1-X14", "K3-L4", "C10-D12", "V7-V10"] { _ = session.say("burn {area} every 5") }
-  _ = session.say("cancel 2")
-  expect session.answer("crews 5") == """
+  for area in ["A1-X14", "K3-L4", "C10-D12", "V7-V10"] {
+    _ = say(edit session, "burn {area} every 5")
+  }
+
+  _ = say(edit session, "cancel 2")
+  expect answer(edit session, "crews 5") == """
     The order to burn A1-X14 waits: it costs $909k, and you have $25k.
     Fire 1, at C10-D12, a planned burn: 7 patches.
     The order to burn V7-V10 waits: it costs $18k, and you have $1k.
     """
-  expect session.answer("orders") == """
+  expect answer(edit session, "orders") == """
     1. burn A1-X14 every 5: overdue, and $888k as it stands
     2. burn C10-D12 every 5: next in 1916, and $0k as it stands
     3. burn V7-V10 every 5: overdue, and $18k as it stands
@@ -647,11 +614,11 @@ test "orders of one year are tried as they're listed, and a cheap one may pass a
 
 test "saved wages pay for thinning in a drought, but a burn still waits" {
   var session = after(10, ["crews 6", "burn V7-V12 every 8", "thin V7-V12 every 10"])
-  expect session.answer("crews 4") == """
+  expect answer(edit session, "crews 4") == """
     The order to burn V7-V12 waits for the drought to end.
     Thinned 5 patches at V7-V12.
     """
-  expect session.answer("orders") == """
+  expect answer(edit session, "orders") == """
     1. burn V7-V12 every 8: overdue, and $24k as it stands
     2. thin V7-V12 every 10: next in 1921, and $0k as it stands
     """
@@ -659,12 +626,13 @@ test "saved wages pay for thinning in a drought, but a burn still waits" {
 
 test "with no order overdue, letting crews go prints only the prompt" {
   var session = after(11, ["crews 4"])
-  expect session.answer("crews 3") == ""
-  for line in ["burn V7-V9 every 1", "burn C10-D10 every 3"] { _ = session.say(line) }
-  expect session.answer("crews 2") == ""
-  expect session.say("next 1 watch").contains("Fire 3, at V7-V9, a planned burn: 2 patches.")
-  expect session.say("crews 1") == "> $74k to spend, and 1 crew paid. Thin, burn, crews or next?"
-  expect session.answer("orders") == """
+  expect answer(edit session, "crews 3") == ""
+  for line in ["burn V7-V9 every 1", "burn C10-D10 every 3"] { _ = say(edit session, line) }
+  expect answer(edit session, "crews 2") == ""
+  expect say(edit session, "next 1 watch").contains("Fire 3, at V7-V9, a planned burn: 2 patches.")
+  expect say(edit session, "crews 1")
+    == "> $74k to spend, and 1 crew paid. Thin, burn, crews or next?"
+  expect answer(edit session, "orders") == """
     1. burn V7-V9 every 1: next in 1913, and $0k as it stands
     2. burn C10-D10 every 3: next in 1914, and $12k as it stands
     """
@@ -672,88 +640,91 @@ test "with no order overdue, letting crews go prints only the prompt" {
 
 test "no order is tried during a fire, and a burn that saved wages pay for is mapped if it escapes" {
   var session = after(494, ["crews 5", "burn U7-V12 every 8", "next"])
-  expect session.answer("crews 1") == "There's a fire to see to first."
-  _ = session.say("fight")
-  expect session.outline("crews 3") == """
+  expect answer(edit session, "crews 1") == "There's a fire to see to first."
+  _ = say(edit session, "fight")
+  expect outline(edit session, "crews 3") == """
     (map)
     Fire 2, at U7-V12, a planned burn that ESCAPED: 21 patches.
     > $17k to spend, and 3 crews paid. Thin, burn, crews or next?
     """
-  expect session.answer("orders") == "1. burn U7-V12 every 8: next in 1920, and $0k as it stands"
+  expect answer(edit session, "orders")
+    == "1. burn U7-V12 every 8: next in 1920, and $0k as it stands"
 }
 
 test "an order that's tried again is priced as the land now stands, and is done just once" {
   var session = after(10, ["crews 6", "thin V7-V12 every 10", "thin V7-V8"])
-  expect session.say("crews 5") == """
+  expect say(edit session, "crews 5") == """
     Thinned 3 patches at V7-V12.
     > $5k to spend, and 5 crews paid. Thin, burn, crews or next?
     """
-  expect session.answer("crews 4") == ""
-  expect session.answer("orders") == "1. thin V7-V12 every 10: next in 1921, and $0k as it stands"
+  expect answer(edit session, "crews 4") == ""
+  expect answer(edit session, "orders")
+    == "1. thin V7-V12 every 10: next in 1921, and $0k as it stands"
 }
 
 test "an order that's no longer needed when it's tried again is next due its interval from now" {
   var session = after(7, ["crews 6", "thin Q14-T14 every 5", "thin Q14-S14 every 9"])
-  expect session.answer("crews 4") == """
+  expect answer(edit session, "crews 4") == """
     Thinned 4 patches at Q14-T14.
     There's no need to thin Q14-S14 this time.
     """
-  expect session.answer("orders").contains("2. thin Q14-S14 every 9: next in 1920")
+  expect answer(edit session, "orders").contains("2. thin Q14-S14 every 9: next in 1920")
 }
 
 test "letting crews go doesn't light a burn that waits after a loss" {
   var session = after_a_standing_loss(["burn C10-D11 every 6"]).0
-  expect session.answer("crews 1") == "The order to burn C10-D11 waits, after that loss."
+  expect answer(edit session, "crews 1") == "The order to burn C10-D11 waits, after that loss."
 }
 
 test "a loss that saved wages paid for holds up the other burns, however many more crews go" {
   var session =
     after(38, ["next 10 fight", "crews 7", "burn V7-V12 every 8", "burn C10-D11 every 8"])
-  expect session.answer("crews 4") == """
+  expect answer(edit session, "crews 4") == """
     Fire 9, at V7-V12, a planned burn: 7 patches. 5 HOMES BURNED.
     The order to burn C10-D11 waits, after that loss.
     """
-  expect session.answer("crews 1") == "The order to burn C10-D11 waits, after that loss."
+  expect answer(edit session, "crews 1") == "The order to burn C10-D11 waits, after that loss."
 }
 
 test "the loss of a burn that was ordered just once holds up a standing burn, but not thinning" {
   var session =
     after(962, ["next 10 fight", "crews 5", "burn C10-F12 every 8", "thin C10-F12 every 8"])
-  expect session.answer("burn V7-V12").ends_with("5 HOMES BURNED.")
-  expect session.answer("crews 1")
+  expect answer(edit session, "burn V7-V12").ends_with("5 HOMES BURNED.")
+  expect answer(edit session, "crews 1")
     == "The order to burn C10-F12 waits, after that loss.\nThinned 10 patches at C10-F12."
 }
 
 test "after my own burn's loss, a burn at the prompt goes ahead, and the standing one next spring" {
   var session = after(4833, ["crews 5", "burn U10-V13 every 5"])
-  expect session.answer("burn V7-V9").ends_with("5 HOMES BURNED.")
-  expect session.answer("crews 1") == "The order to burn U10-V13 waits, after that loss."
-  expect session.answer("orders") == "1. burn U10-V13 every 5: overdue, and $30k as it stands"
-  expect session.answer("burn C3-D4 every 6") == "Fire 2, at C3-D4, a planned burn: 6 patches."
-  expect session.answer("next 1 fight").ends_with("Fire 4, at U10-V13, a planned burn: 10 patches.")
+  expect answer(edit session, "burn V7-V9").ends_with("5 HOMES BURNED.")
+  expect answer(edit session, "crews 1") == "The order to burn U10-V13 waits, after that loss."
+  expect answer(edit session, "orders") == "1. burn U10-V13 every 5: overdue, and $30k as it stands"
+  expect answer(edit session, "burn C3-D4 every 6")
+    == "Fire 2, at C3-D4, a planned burn: 6 patches."
+  expect answer(edit session, "next 1 fight")
+    .ends_with("Fire 4, at U10-V13, a planned burn: 10 patches.")
 }
 
 test "if saved wages pay for a burn that takes the last home, the tenure ends at once" {
-  var session = Session.new(1018)
-  for _ in 0..37 { _ = session.say("next 1 fight") }
-  for line in ["crews 7", "burn V7-X12 every 8", "thin C10-D11 every 8"] { _ = session.say(line) }
-  text = session.say("crews 1")
+  years: List<Text> = List.filled(37, "next 1 fight")
+  var session = after(1018, years + ["crews 7", "burn V7-X12 every 8", "thin C10-D11 every 8"])
+  text = say(edit session, "crews 1")
   expect text.starts_with("Fire 48, at V7-X12, a planned burn: 12 patches. 5 HOMES BURNED.\n\n===")
   expect text.count("In 1948 the last home burns") == 1 and not text.contains("C10-D11")
 }
 
 test "the example in README.md plays as it's shown" {
   var session = Session.new(7)
-  expect session.say("look Q14").starts_with("Q14: crowded pines\n")
-  expect session.say("thin Q14-S14") == """
+  expect say(edit session, "look Q14").starts_with("Q14: crowded pines\n")
+  expect say(edit session, "thin Q14-S14") == """
     Thinned 3 patches at Q14-S14.
     > $58k to spend, and 2 crews paid. Thin, burn, crews or next?
     """
-  expect session.say("burn U7-V12 every 8") == """
+  expect say(edit session, "burn U7-V12 every 8") == """
     Fire 1, at U7-V12, a planned burn: 13 patches.
     > $16k to spend, and 2 crews paid. Thin, burn, crews or next?
     """
-  expect session.outline("next") == """
+  expect outline(edit session, "next") == """
 
     Lightning strikes F8, in open pines.
     (map)
@@ -761,11 +732,12 @@ test "the example in README.md plays as it's shown" {
     off. The fire is 17 patches from the village.
     > You have 2 crews. Fight or watch?
     """
-  expect session.say("watch").starts_with("Fire 2, at F8, watched: 9 patches.\n\n== 1912, year 2")
-  expect session.say("next 20 fight").contains("Pines: 153 open, 121 crowded, 11 choked.")
-  expect session.answer("tree")
+  expect say(edit session, "watch")
+    .starts_with("Fire 2, at F8, watched: 9 patches.\n\n== 1912, year 2")
+  expect say(edit session, "next 20 fight").contains("Pines: 153 open, 121 crowded, 11 choked.")
+  expect answer(edit session, "tree")
     .ends_with("1912  Lightning at R5, and your crews fought it. A shallow scar.")
-  expect session.say("quit").ends_with("""
+  expect say(edit session, "quit").ends_with("""
     You hand in your badge in 1932.
 
     Under the same lightning                 You    Fought all   Watched all
@@ -796,18 +768,18 @@ test "a line that does nothing gets its reason, and costs nothing" {
     ("next 101", "Say next, next 10, next 10 fight or next 10 watch, with 1 to 100 years."),
   )
   var session = Session.new(7)
-  expect session.answer(line) == reason and session.game.budget.left() == 70
+  expect answer(edit session, line) == reason and session.game.budget.left() == 70
 }
 
 test "an empty line gets just the prompt" {
   var session = Session.new(7)
-  expect session.say("") == "> $70k to spend, and 2 crews paid. Thin, burn, crews or next?"
+  expect say(edit session, "") == "> $70k to spend, and 2 crews paid. Thin, burn, crews or next?"
 }
 
 test "a job that can't be read gets advice about its own task" {
   var session = Session.new(7)
   (line, task) = each(("thin", "thin"), ("burn A1 every 0", "burn"))
-  expect session.answer(line) == """
+  expect answer(edit session, line) == """
     Name a patch or two corners, from A1 to X14, as in {task} U7-V12. To repeat it,
     add every 10, with 1 to 100 years.
     """
@@ -815,11 +787,11 @@ test "a job that can't be read gets advice about its own task" {
 
 test "until a fire is out, only the map shows it" {
   var session = with_fire_at_the_tree()
-  expect session.answer("tree").ends_with("No fire has scarred it.")
-  expect session.answer("look Q6").ends_with("No fire has reached it in your time.")
-  expect session.answer("log") == "There have been no fires in your time."
-  expect session.say("map").contains("\n  9 ^ ^ ^ ^ ^ ^ ^ ^ ^ ~ ^ ^ ^ * * * ^ ^ ^ ^ ^ ^ H H ")
-  expect session.say("quit").starts_with("""
+  expect answer(edit session, "tree").ends_with("No fire has scarred it.")
+  expect answer(edit session, "look Q6").ends_with("No fire has reached it in your time.")
+  expect answer(edit session, "log") == "There have been no fires in your time."
+  expect say(edit session, "map").contains("\n  9 ^ ^ ^ ^ ^ ^ ^ ^ ^ ~ ^ ^ ^ * * * ^ ^ ^ ^ ^ ^ H H ")
+  expect say(edit session, "quit").starts_with("""
     You leave with the fire still burning.
     Fire 1, at O5, watched: 45 patches. It scarred the old tree.
     """)
@@ -828,13 +800,13 @@ test "until a fire is out, only the map shows it" {
 test "a crown fire's path shows in the log, in the maps and in a look at its last patch" {
   var session = after(153, ["next 5 fight"])
   summary = "Fire 8, at D10, fought: 67 patches, 40 in the crowns."
-  expect session.say("map").contains("\n  3 ^ ^ ^ A A A A ^ ")
-  expect session.say("next 1 fight").starts_with(summary)
-  expect session.answer("log").ends_with("1916: {summary}")
-  expect session.say("fire 8").contains("\n  3 ^ # # . A A A ^ ")
-  expect session.say("map fires").contains("\n  3 - # # . - - - - ")
-  expect session.say("map crowns").contains("\n  3 5 . . 5 5 6 5 6 ")
-  expect session.answer("look B3")
+  expect say(edit session, "map").contains("\n  3 ^ ^ ^ A A A A ^ ")
+  expect say(edit session, "next 1 fight").starts_with(summary)
+  expect answer(edit session, "log").ends_with("1916: {summary}")
+  expect say(edit session, "fire 8").contains("\n  3 ^ # # . A A A ^ ")
+  expect say(edit session, "map fires").contains("\n  3 - # # . - - - - ")
+  expect say(edit session, "map crowns").contains("\n  3 5 . . 5 5 6 5 6 ")
+  expect answer(edit session, "look B3")
     .ends_with("It last burned in 1916, in fire 8: caught from C4, and ran through the crowns.")
 }
 
@@ -842,30 +814,32 @@ test "an overdue burn that's given again is lit even after a loss, and a cancele
   var session = after(4833, ["crews 5", "burn U10-V13 every 5", "burn V7-V9", "crews 1"])
   (line, listed) =
     ("burn U10-V13 every 9", "1. burn U10-V13 every 9: next in 1920, and $0k as it stands")
-  expect session.answer(line) == "Fire 2, at U10-V13, a planned burn: 9 patches. 5 HOMES BURNED."
-  expect session.answer(line) == listed
-  expect session.answer("cancel 1") == "Canceled the order to burn U10-V13."
-  expect session.answer(line) == "There's no need to burn U10-V13 this time."
-  expect session.answer("orders") == listed
+  expect answer(edit session, line)
+    == "Fire 2, at U10-V13, a planned burn: 9 patches. 5 HOMES BURNED."
+  expect answer(edit session, line) == listed
+  expect answer(edit session, "cancel 1") == "Canceled the order to burn U10-V13."
+  expect answer(edit session, line) == "There's no need to burn U10-V13 this time."
+  expect answer(edit session, "orders") == listed
 }
 
 test "a run of years that loses the last home ends in the reckoning, and I can only look around" {
   var session = Session.new(1314)
-  text = session.say("next 3 watch")
+  text = say(edit session, "next 3 watch")
   expect text.contains("40 HOMES BURNED. It\nscarred the old tree.\n\n=====")
   expect text.ends_with("""
     The warden who watched all lost the last home in 1912, and served no longer.
     > Your time is over. Look around, or quit.
     """)
-  expect session.answer("watch") == "Nothing is burning."
-  expect session.answer(each("next 3 watch", "next", "thin Q14")) == "You're no longer the warden."
-  expect session.answer("plan watch") == "Rule 1: watch."
-  expect session.answer("log").starts_with("1911: Fire 1, at S3, watched: 1 patch.")
+  expect answer(edit session, "watch") == "Nothing is burning."
+  expect answer(edit session, each("next 3 watch", "next", "thin Q14"))
+    == "You're no longer the warden."
+  expect answer(edit session, "plan watch") == "Rule 1: watch."
+  expect answer(edit session, "log").starts_with("1911: Fire 1, at S3, watched: 1 patch.")
 }
 
 test "a standing burn and a plan can see out a century, and earn the best verdict" {
   var session = after(8, ["crews 1", "burn U6-X13 every 8", "plan watch", "plan fight doors"])
-  text = session.say("next 100")
+  text = say(edit session, "next 100")
   expect text.contains("The century is over. They name the mountain after you.")
   expect text.contains("  Lightning fires                        105           118            66\n")
   expect text.contains("  Planned burns                            8             0             0\n")
