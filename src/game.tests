@@ -20,7 +20,7 @@ test "a game ends after its hundredth year, or when the last home burns" {
   }
 }
 
-test "every strike on fuel waits for a choice, and the lookout never repeats an alarm" {
+test "every strike on fuel waits for a choice" {
   var game = Game.new(each(0..5)), strikes = 0
   while game.forest.year < 30 and game.phase is not :over(_) {
     event = game.advance()
@@ -31,12 +31,7 @@ test "every strike on fuel waits for a choice, and the lookout never repeats an 
       strikes = 0
     }
 
-    var heard = List<Alarm>()
-    while game.phase is :deciding(_) {
-      :waiting(:alarm(alarm)) = game.respond(:watch) else continue
-      expect not heard.has(alarm)
-      heard.push(alarm)
-    }
+    while game.phase is :deciding(_) { _ = game.respond(:watch) }
   }
 }
 

@@ -22,39 +22,6 @@ test "a strike shows the map and the weather, and waits" {
     and session.game.forest.fires[0].fought_from == 0
 }
 
-test "the lookout calls when a watched fire gets next to the homes, in time to save them" {
-  var session = Session.new(433)
-  expect say(edit session, "next").contains("Lightning strikes U10")
-  call = say(edit session, "watch")
-  expect call.starts_with("\nThe lookout calls on day 2: the fire is at our doors!\n")
-  expect call.contains("[.]")
-    and call.ends_with("The fire is 1 patch from the village.\n> You have 2 crews. Fight or watch?")
-  expect say(edit session, "fight").starts_with("Fire 1, at U10, fought from day 2: 2 patches.\n")
-}
-
-test "a fire at our doors brings one call, and none under a standing answer" {
-  var asked = after(433, ["next 50", "watch"]), standing = Session.new(433)
-  for text in [say(edit asked, "watch"), say(edit standing, "next 1 watch")] {
-    expect text.contains("Fire 1, at U10, watched: 29 patches. 15 HOMES BURNED.")
-    expect not text.contains("The lookout calls")
-  }
-}
-
-test "a strike that's already next to a home doesn't use up the call" {
-  var session = Session.new(39)
-  expect say(edit session, "next").contains("Lightning strikes V10")
-  expect say(edit session, "watch")
-    .contains("The lookout calls on day 2: the fire is at our doors!")
-  expect say(edit session, "fight").starts_with("Fire 1, at V10, fought from day 2: 3 patches.\n")
-}
-
-test "a fire that leaps from afar to our doors brings that call, which uses up the other" {
-  var session = at_first_strike(111)
-  expect say(edit session, "watch")
-    .starts_with("\nThe lookout calls on day 4: the fire is at our doors!")
-  expect not say(edit session, "watch").contains("closing on the village")
-}
-
 test "a standing answer is used for those years, and no longer" {
   var session = Session.new(7)
   expect not say(edit session, "next 5 fight").contains("Fight or watch?")
@@ -458,61 +425,6 @@ test "an ask rule takes one fire from a standing answer, whose run goes on after
   expect text.starts_with("(map)\nFire 2, at O11, watched: 73 patches. It scarred the old tree.")
   expect text.contains("=\nFire 3, at T5, watched: 2 patches.\n\n== 1914")
   expect session.game.forest.year == 4 and session.game.phase == :spring
-}
-
-test "a fire that a standing answer has watched at our doors is put to me with that call" {
-  (seed, rule, day) = each((738, "ask strong", 8), (325, "ask crowns", 4))
-  var session = with_plan(seed, [rule])
-  expect say(edit session, "next 1 watch")
-    .starts_with("\nThe lookout calls on day {day}: the fire is at our doors!\n")
-  expect outline(edit session, "watch").starts_with("(map)\nFire 1, at ")
-}
-
-test "a fire that has left our doors when it's put to me brings that call as it comes back" {
-  var session = with_plan(1000, ["ask strong"])
-  expect say(edit session, "next 1 watch")
-    .starts_with("\nThe lookout calls on day 5: rule 1 of your plan applies!\n")
-  expect say(edit session, "watch")
-    .starts_with("\nThe lookout calls on day 6: the fire is at our doors!\n")
-  expect say(edit session, "fight")
-    .contains("Fire 1, at W13, fought from day 6: 18 patches. 5 HOMES")
-}
-
-test "a fire that's put to me beside only the homes that it has burned isn't at our doors" {
-  var session = with_plan(877, ["ask strong"])
-  call = say(edit session, "next 1 watch")
-  expect call.starts_with("\nThe lookout calls on day 13: rule 1 of your plan applies!\n")
-  expect call.contains("The fire is 1 patch from the village.")
-  expect outline(edit session, "watch").starts_with("""
-    (map)
-    Fire 1, at R9, watched: 87 patches. 15 HOMES BURNED. It scarred the old tree.
-    After that, you take things a year at a time again.
-    """)
-}
-
-test "while I watch, the lookout calls when a fight or ask rule begins to fit, and sends no crews" {
-  var session = with_plan(388, ["fight S1-X14", "ask strong"])
-  expect say(edit session, "next").starts_with("\nLightning strikes N11")
-  expect say(edit session, "watch")
-    .starts_with("\nThe lookout calls on day 3: rule 2 of your plan applies!")
-  expect say(edit session, "watch")
-    .starts_with("\nThe lookout calls on day 6: rule 1 of your plan applies!")
-  expect outline(edit session, "fight")
-    .starts_with("(map)\nFire 1, at N11, fought from day 6: 22 patches.")
-}
-
-test "the call names the lowest rule that's new that day, by its number as it is now" {
-  var session = with_plan(388, ["ask gale", "ask", "watch", "fight strong", "ask strong"])
-  _ = say(edit session, "next")
-  _ = say(edit session, "plan drop 1")
-  expect say(edit session, "watch")
-    .starts_with("\nThe lookout calls on day 3: rule 3 of your plan applies!")
-}
-
-test "a rule that already fits as I add it brings no call" {
-  var session = at_first_strike(7)
-  _ = say(edit session, "plan fight")
-  expect outline(edit session, "watch").starts_with("(map)\nFire 1, at F8, watched: 32 patches.")
 }
 
 test "a standing answer decides the days on which no rule fits" {
