@@ -19,9 +19,9 @@ const help_text: [u8] = embed "help.txt"
 pub type Session {
   pub readonly game: Game,
   pub readonly has_quit: Bool = false,
+  pub readonly run: Run? = none,
   orders: Orders = Orders.new(),
   plan: Plan = no_plan,
-  run: Run? = none,
 }
   // Only the player's own line can begin a run of years, and so give a standing answer.
   claim every method except [reply, obey] { @run is none or @run == old @run }
