@@ -1,4 +1,3 @@
-import ./orders { Orders }
 import ./samples { job, lit, unburned, with_dead_tree }
 import ./grid
 
@@ -45,16 +44,9 @@ test "the best verdict can be earned, and goes only to a warden who earned it" {
   set_time_limit(120s)
   var winners = 0
   for seed in 0..8 {
-    var game = Game.new(seed), orders = Orders.new()
-    for name in ["u6-x13", "r6-t10", "r11-t14", "o5-q9", "o10-q14", "k5-n9", "k10-n14"] {
-      _ = orders.give(job(:burn, name), 10, edit game)
-    }
-
-    for year in 2..=101 {
-      game.play_until(year, if year % 2 == 0 { Choice.watch } else { :fight })
-      _ = orders.carry_out(edit game)
-    }
-
+    var game = Game.new(seed)
+    burns = samples.burns_upwind_of_the_village()
+    samples.serve_century(edit game, burns, 10, year => if year % 2 == 0 { :watch } else { :fight })
     forest = game.forest
     has_earned_it = game.phase == :over(:served)
       and forest.fires.sum(fire => grid.village.count(spot => fire.burns.has(spot))) <= 2

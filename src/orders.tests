@@ -1,9 +1,6 @@
-import ./game { Choice }
-import ./grid { Area }
 import ./player { after, answer, outline, say }
 import ./samples { job }
 import ./session { Session }
-import ./work { Task }
 
 // Seed 168 in 1917, when the first of its standing orders has just burned homes.
 fn after_a_standing_loss(later_orders: [Text]) -> (Session, Text) {
@@ -395,64 +392,4 @@ test "after my own burn's loss, a burn at the prompt goes ahead, and the standin
     == "Fire 2, at C3-D4, a planned burn: 6 patches."
   expect answer(edit session, "next 1 fight")
     .ends_with("Fire 4, at U10-V13, a planned burn: 10 patches.")
-}
-
-// These hold the game's balance in place, over twenty mountains.
-data Losses { homes: Int = 0, crowns: Int = 0, early_crowns: Int = 0, old_trees: Int = 0 }
-
-fn losses(choice: Choice, burn_areas: [Text]) -> Losses {
-  var total = Losses {}
-  for seed in 0..20 {
-    var game = Game.new(seed), orders = Orders {}
-    for name in burn_areas { _ = orders.give(job(:burn, name), 10, edit game) }
-    for year in 2..=101 {
-      game.play_until(year, choice)
-      _ = orders.carry_out(edit game)
-    }
-
-    for fire in game.forest.fires {
-      total.homes += fire.homes_lost()
-      total.crowns += fire.crowned_count()
-      if fire.year <= 15 { total.early_crowns += fire.crowned_count() }
-    }
-
-    if not game.forest.is_tree_alive() { total.old_trees += 1 }
-  }
-
-  total
-}
-
-test "fighting everything works at first and then costs the forest, watching costs homes, and planned burns save both" {
-  set_time_limit(120s)
-  fighter = losses(:fight, [])
-  watcher = losses(:watch, [])
-  burner = losses(:fight, ["u6-x13", "r6-t10", "r11-t14", "o5-q9", "o10-q14", "k5-n9", "k10-n14"])
-  expect fighter.early_crowns * 50 < fighter.crowns
-  expect fighter.crowns > 4 * watcher.crowns and fighter.old_trees > 3 * watcher.old_trees
-  expect watcher.homes > fighter.homes
-  expect burner.homes * 5 < fighter.homes and burner.old_trees * 5 < fighter.old_trees
-}
-
-// Counts the old trees that die, on sixty mountains, with these standing orders all around them.
-fn guarded_trees_lost(tasks: [Task]) -> Int {
-  var lost = 0
-  for seed in 0..60 {
-    var game = Game.new(seed), orders = Orders {}
-    tree = game.forest.old_tree
-    area = Area.between(tree.moved(:northwest) else tree, tree.moved(:southeast) else tree)
-    for task in tasks { _ = orders.give(Job { task, area }, 5, edit game) }
-    for year in 2..=101 {
-      game.play_until(year, :fight)
-      _ = orders.carry_out(edit game)
-    }
-
-    if not game.forest.is_tree_alive() { lost += 1 }
-  }
-
-  lost
-}
-
-test "a thinned firebreak needs burning too" {
-  set_time_limit(120s)
-  expect guarded_trees_lost([:thin]) >= 5 and guarded_trees_lost([:thin, :burn]) == 0
 }

@@ -5,8 +5,9 @@ import ./fire { Fire, Kind }
 import ./forest { Forest }
 import ./game { Choice, Game }
 import ./grid { Area }
+import ./orders { Orders }
 import ./plan { Plan, no_plan }
-import ./weather { Dryness, Strength, Weather, Wind }
+import ./weather { Dryness, Strength, Weather, Wind, Years }
 import ./work { Job, Task }
 
 // A whole tenure under a warden who changes tack from year to year, so that its log has every kind
@@ -35,6 +36,29 @@ pub fn played(seed: Int, year: Int, choice: Choice) -> Game {
   var game = Game.new(seed)
   game.play_until(year, choice)
   game
+}
+
+// Gives a standing order for each job, and plays to the end. `choice_before` answers the fires of
+// the summer before each spring.
+pub fn serve_century(
+  edit game: Game,
+  jobs: [Job],
+  interval: Years,
+  choice_before: fn(Int) -> Choice,
+) {
+  var orders = Orders.new()
+  for each in jobs { _ = orders.give(each, interval, edit game) }
+  for year in 2..=101 {
+    game.play_until(year, choice_before(year))
+    _ = orders.carry_out(edit game)
+  }
+}
+
+// These cover the ground between the village and the middle of the mountain.
+pub fn burns_upwind_of_the_village() -> List<Job> {
+  ["u6-x13", "r6-t10", "r11-t14", "o5-q9", "o10-q14", "k5-n9", "k10-n14"].map(
+    name => job(:burn, name)
+  )
 }
 
 pub fn area(name: Str) -> Area { Area.parse(name) else panic("that's no area") }
