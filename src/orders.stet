@@ -8,6 +8,9 @@ import ./work { Job, NothingToDo }
 // An order that isn't overdue was last carried out, or wasn't needed, one interval before it's due.
 pub data Order { job: Job, interval: Years, due: Int }
 
+// It's overdue from the spring that it falls due until it goes ahead.
+pub fn Order.is_overdue(self, year: Int) -> Bool { @due <= year }
+
 pub type Outcome =
   | done(Work)
   | not_needed(Job)
@@ -50,9 +53,9 @@ pub fn Orders.give(edit self, job: Job, interval: Years, edit game: Game) -> Out
   year = game.forest.year
   if @list.find_where(had => had.job == job) is some(at) {
     had = @list[at]
-    due = had.due - had.interval + interval
-    if had.due > year and due > year {
-      @list[at] = Order { job, interval, due }
+    changed = Order { job, interval, due: had.due - had.interval + interval }
+    if not had.is_overdue(year) and not changed.is_overdue(year) {
+      @list[at] = changed
       return :rescheduled(at + 1)
     }
 
@@ -115,7 +118,7 @@ pub fn Orders.carry_out(edit self, edit game: Game) -> List<Outcome> {
       == (old self).due_count(old game) - @due_count(game)
 
     // A burn that escapes can end the game.
-    if @list[at].due > game.forest.year or game.phase is not :spring { break }
+    if not @list[at].is_overdue(game.forest.year) or game.phase is not :spring { break }
     outcome = if has_lost and @list[at].job.task == :burn {
       Outcome.waits_after_loss(@list[at].job)
     } else {

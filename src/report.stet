@@ -93,7 +93,12 @@ pub fn outcome(what: Outcome, orders: Orders, game: Game) -> List<Text> {
 
 fn order(orders: Orders, number: Int, game: Game) -> Text {
   shown = orders.list[number - 1]
-  timing = if shown.due <= game.forest.year { "overdue" } else { "next in {calendar(shown.due)}" }
+  timing = if shown.is_overdue(game.forest.year) {
+    "overdue"
+  } else {
+    "next in {calendar(shown.due)}"
+  }
+
   cost = money(shown.job.cost(game.forest.land))
   "{number}. {shown.job.name()} every {shown.interval}: {timing}, and {cost} as it stands"
 }
