@@ -22,6 +22,11 @@ pub type Forest {
   pub readonly scars: List<Scar> = [],
   pub readonly fatal_fire: Size? = none,
 }
+  // The log is in order of years, and has nothing from a year to come.
+  claim every i, fire in @fires {
+    fire.year <= @year and every earlier in @fires[..i] { earlier.year <= fire.year }
+  }
+
   // Every scar matches a fire that reached the tree that year.
   claim every scar in @scars {
     @fires.get(scar.fire) is some(fire) and fire.year == scar.year and fire.burns.has(@old_tree)
@@ -79,8 +84,9 @@ pub spec fn is_harmless(forest: Forest, index: Int) -> Bool {
 pub fn Forest.has_lost_to_a_burn(self) -> Bool {
   claim result == is_after_a_bad_burn(self)
 
-  for index, fire in @fires {
-    if fire.year == @year and fire.kind == :planned and @is_loss(index) { return true }
+  for index, fire in reverse @fires {
+    if fire.year < @year { break }
+    if fire.kind == :planned and @is_loss(index) { return true }
   }
 
   false

@@ -125,7 +125,8 @@ pub fn Orders.carry_out(edit self, edit game: Game) -> List<Outcome> {
       @list[at].attempt(edit game)
     }
 
-    if outcome.is_loss(game) { has_lost = true }
+    // Searching the log for every order would be slow, and only a burn can change what it says.
+    if outcome is :done(:burned(_)) { has_lost = game.forest.has_lost_to_a_burn() }
     outcomes.push(outcome)
   }
 
@@ -147,16 +148,14 @@ spec fn is_put_off(now: [Order], was: [Order], year: Int) -> Bool {
 
 spec fn Outcome.has_gone_ahead(self) -> Bool { self is :done(_) | :not_needed(_) }
 
-fn Outcome.is_loss(self, game: Game) -> Bool {
-  self is :done(:burned(index)) and game.forest.is_loss(index)
-}
-
 fn Order.attempt(edit self, edit game: Game) -> Outcome {
   // It reports the one fire that it may light, and leaves the earlier ones as they were.
   claim if result is :done(:burned(index)) {
     (old @job).task == :burn
       and index == (old game).forest.fires.size
       and game.forest.fires.size == index + 1
+      and game.forest.fires[index].kind == :planned
+      and game.forest.fires[index].year == game.forest.year
   } else {
     game.forest.fires.size == (old game).forest.fires.size
   }
