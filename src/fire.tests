@@ -96,7 +96,7 @@ test "in choked pines, the same weather lifts it into the crowns" {
   expect fire.burns.any((_, burn) => burn.flame == :torching)
 }
 
-test "a crown fire runs a little way into open pines, and drops to the ground" {
+test "a crown fire runs only a little way into open pines if the fuel beneath them is light" {
   var land = Land.filled(open_pines)
   for spot in grid.spots.filter(spot => spot.column < 10) { land.set(spot, choked_pines) }
   for spot in grid.spots.filter(spot => spot.column == 10) {

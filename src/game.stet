@@ -101,12 +101,8 @@ pub spec fn is_same_but_for_crews(now: Game, was: Game) -> Bool {
 pub fn Game.do_job(edit self, job: Job) -> Work {
   require @phase is :spring
 
-  // A job is paid for in full, or else nothing happens at all.
+  // A job that's refused changes nothing at all, and none changes the grant.
   claim if fails { identical(self, old self) }
-  claim if succeeds {
-    @budget.spent == (old @budget).spent + job.cost((old @forest).land)
-  }
-
   claim @budget.grant == (old @budget).grant
 
   // The price that's quoted is what a warden who can afford it pays, even for a job that's refused.

@@ -176,7 +176,8 @@ fn Order.attempt(edit self, edit game: Game) -> Outcome {
     identical(game, old game)
   }
 
-  // Only the warden in person may gamble on a burn in a drought.
+  // Only a burn that's ordered just once may gamble on a drought. A standing one waits, even as
+  // it's given.
   if @job.task == :burn and game.season.climate == :drought { return :waits_for_rain(@job) }
   outcome = Outcome.done(game.do_job(@job)) catch failure {
     match failure {

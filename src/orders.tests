@@ -80,7 +80,7 @@ test "a burn with nothing to light is listed at no cost, until its fuel grows ba
   expect answer(edit session, "orders").ends_with("next in 1919, and $42k as it stands")
 }
 
-test "an order replaces the same job's, and can be canceled by its number" {
+test "an order that's given again before it's due just gets a new date, and can be canceled by its number" {
   var game = Game.new(7), orders = Orders {}
   _ = orders.give(job(:thin, "q14"), 5, edit game)
   expect orders.give(job(:thin, "q14"), 9, edit game) == :rescheduled(1)

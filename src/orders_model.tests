@@ -130,7 +130,7 @@ fn any_job(edit rng: Rng) -> Job {
   samples.job(task, areas[rng.below(areas.size)])
 }
 
-test "whatever is ordered, crews does what the slow model does, and says so" {
+test "any mix of jobs, orders, cancels, crews and years goes as the slow model says" {
   set_time_limit(120s)
   var seen = Set<Result>(), new_dates = 0
   for seed in 0..240 {
