@@ -1,4 +1,5 @@
 import ./grid { Area, Spot }
+import ./plan { Action }
 import ./player { after, answer, at_first_strike, outline, play, say }
 import ./work { Task }
 
@@ -9,7 +10,8 @@ fn with_fire_at_the_tree() -> Session {
   session
 }
 
-// Anything that a player might type, with areas small enough to be paid for.
+// Each kind of line that a player might type short of quitting, with areas small enough to be paid
+// for.
 type Typed =
   | job(Task, corner: Spot, across: Few, down: Few, interval: Few)
   | crews(Few)
@@ -18,10 +20,23 @@ type Typed =
   | look(Spot)
   | fire(Few)
   | cancel(Few)
+  | rule(Action, Condition, Condition)
+  | drop(Few)
   | word(Word)
   | noise(Text)
 
 type Few = u8 where it <= 6
+
+table Condition | text: Str {
+  blank         | ""
+  area          | "S1-X14"
+  dry           | "dry"
+  tinder        | "tinder"
+  breeze        | "breeze"
+  gale          | "gale"
+  crowns        | "crowns"
+  doors         | "doors"
+}
 
 table Word | text: Str {
   map      | "map"
@@ -30,6 +45,7 @@ table Word | text: Str {
   tree     | "tree"
   log      | "log"
   orders   | "orders"
+  plan     | "plan"
   stop     | "stop"
   help     | "help"
 }
@@ -47,6 +63,8 @@ fn Typed.line(self) -> Text {
     :look(spot) => "look {spot.name()}"
     :fire(number) => "fire {number}"
     :cancel(number) => "cancel {number}"
+    :rule(action, first, second) => "plan {action.name} {first.text} {second.text}"
+    :drop(number) => "plan drop {number}"
     :word(word) => "{word.text}"
     :noise(text) => text
   }
@@ -345,7 +363,7 @@ test "whatever is typed, the reply fits the screen and ends with a prompt" (
   }
 }
 
-test "whatever is typed, no fire is answered without the warden's word, and a refusal costs nothing" (
+test "whatever is typed but a rule, no fire is answered without the warden's word, and a refusal costs nothing" (
   seed: Int,
   script: List<Typed>,
 ) {
@@ -353,6 +371,9 @@ test "whatever is typed, no fire is answered without the warden's word, and a re
   var session = Session.new(seed)
   for typed in script {
     order = command.parse(typed.line()) catch _ { Command.nothing }
+
+    // A rule would answer fires too, and plan_model.tests checks those answers.
+    if order is :add_rule(_) { continue }
     was = session.game
     var is_refused = false
     _ = session.obey(order) catch _ {
