@@ -25,9 +25,7 @@
 
 ## Other rules
 **The tenure**
-- A tenure ends after 100 years, when the last home burns, or on `quit`. The end of input just exits.
-- The best verdict needs at most 10 homes burned, at most 100 patches lost to crown fire, 200 open
-  ones left, and the old tree alive.
+- The end of input just exits, with no reckoning.
 - The two rivals serve out the year in which my tenure ends, unless I quit in spring. One who loses
   the last home stops there, and the reckoning says so.
 - A village patch is five homes, and one patch is rebuilt every fifth year.
@@ -39,8 +37,7 @@
 - A warden always has at least one crew, and crews are paid first.
 - When the grant can't pay all my crews, I'm told after the year's heading and any briefing, and
   before the standing orders' lines. That doesn't stop a run of years.
-- Crews arrive after a fire's first day, and work nearest the village first. Once they're sent, they
-  stay until it's out.
+- Crews arrive after a fire's first day, and work nearest the village first.
 
 **Fires**
 - Lightning never strikes the village. A strike on a patch with no fuel needs no choice.
@@ -51,14 +48,11 @@
 - A planned burn scars the old tree like any other fire, and the fire that kills it leaves its last
   scar.
 
-**Standing orders and runs of years**
+**Standing orders**
 - Overdue orders that fell due in the same year are tried as `orders` lists them.
 - An order is given again if its task and area are those of one that's listed, whichever corners I
   name. One that I've canceled is forgotten, so giving it after that makes a new order.
-- A standing burn waits out a drought, but one that's ordered just once may go ahead.
-- A burn that waits after a loss does so whatever it would cost, and stays overdue.
-- A run of years (`next 10`) and its standing answer end together, and early if homes burn or the old
-  tree dies. The run goes on after a fire that an ask rule puts to me.
+- A burn that waits after a loss does so whatever it would cost.
 
 **The lookout and the plan**
 - A patch that touches a home at a corner is next to it. A home stands until the end of the day that
