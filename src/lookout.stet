@@ -40,15 +40,18 @@ pub fn Lookout.note_answer(edit self, fire: Fire, responder: Responder) {
 
 // Lets the fire burn until it needs another choice, and says why. Returns none once it's out.
 pub fn Lookout.watch(self, edit fire: Fire, responder: Responder, edit rng: Rng) -> Reason? {
+  // The fire keeps what it had burned, and each alarm that lasts.
   claim every spot, burn in (old fire).burns { fire.burns.get(spot) == burn }
   claim every alarm: Alarm {
     if alarm != :at_our_doors and has_earned(old fire, alarm) { has_earned(fire, alarm) }
   }
 
+  // The call about our doors comes before any other.
   claim if result is not none {
     (result == :alarm(:at_our_doors)) == (is_at_our_doors_after_day_1(fire) and not @has_warned())
   }
 
+  // Flames don't creep into a home until someone has chosen to watch the fire there.
   claim @has_warned()
     or is_at_our_doors_after_day_1(old fire)
     or not has_crept_into_a_home(fire, (old fire).day)

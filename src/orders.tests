@@ -26,7 +26,7 @@ test "a standing burn comes around on time, or as soon as the drought is over" {
   expect game.forest.fires.count(fire => fire.kind == :planned) >= 2
 }
 
-test "a standing order is carried out in the springs that are skipped" {
+test "a standing order is carried out during a run of years" {
   var session = Session.new(7)
   expect say(edit session, "thin q14-s14 every 12").starts_with("Thinned 3 patches at Q14-S14.")
   expect say(edit session, "orders").starts_with("1. thin Q14-S14 every 12: next in 1923")
